@@ -1,0 +1,20 @@
+# Notes
+
+## Open questions
+- **Who picks the key?** A commitment stops a team from changing its key later. It doesn't stop a
+  team from trying many keys in private, and committing to the one that selects convenient plots.
+  No audit can see that. SPEC.md doesn't say where the key comes from, so the package accepts any
+  key. The cure is to have someone independent draw it once the plot list is final.
+- **Should the commitment cover the plot list and the quotas?** SPEC.md commits only to the key, and
+  publishes the rest, so that's what the package does. A reviewer has to use the list and the quotas
+  that were published before the season, since renaming a plot changes its rank.
+
+## Rules that must always hold
+1. Each stratum yields exactly its quota of plots.
+2. A quota larger than its stratum is rejected before any plot is chosen.
+3. No plot is selected twice, or for a stratum that isn't its own.
+4. No plot is passed over for one of its stratum that ranks higher, and a tie goes to the lower
+   identifier.
+5. The same key and plot list select the same plots, whatever order the list is in.
+6. An audit passes only for the key that was committed to and exactly the plots that it selects, and
+   an honest survey always passes.
