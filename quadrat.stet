@@ -5,3 +5,8 @@ pub module
 
 must be proved
 must only panic explicitly
+
+import ./keys
+
+pub type SurveyKey = keys.SurveyKey
+pub type Commitment = keys.Commitment
