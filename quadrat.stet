@@ -7,6 +7,18 @@ must be proved
 must only panic explicitly
 
 import ./keys
+import ./plan
 
 pub type SurveyKey = keys.SurveyKey
 pub type Commitment = keys.Commitment
+pub type Plot = plan.Plot
+pub type Quota = plan.Quota
+pub type PlanError = plan.PlanError
+pub type Shortfall = plan.Shortfall
+
+// Fails just when `select` would. It needs no key, so a plan can be checked before it's published.
+pub fn check_plan(plots: [Plot], quotas: [Quota]) fails PlanError {
+  claim succeeds == plan.is_valid(plots, quotas)
+
+  _ = plan.ids_by_stratum(plots, quotas)
+}

@@ -1,0 +1,107 @@
+// What a team publishes before the season: its plot list, and a quota for each stratum.
+
+// Identifiers and names are compared byte for byte.
+pub data Plot { id: Text, stratum: Text }
+
+// How many plots to choose from a stratum.
+pub data Quota { stratum: Text, count: Size }
+
+// Why a plot list and its quotas were rejected.
+pub type PlanError =
+  | repeated_stratum(Text)
+  | repeated_plot(Text)
+  | no_quota(Plot)
+  | quota_too_large(Shortfall)
+
+// A stratum with fewer plots than its quota.
+pub data Shortfall { quota: Quota, available: Size }
+
+pub PlanError is Shown {
+  fn text(self) -> Text {
+    match self {
+      :repeated_stratum(name) => "stratum \"{name}\" has more than one quota"
+      :repeated_plot(id) => "plot \"{id}\" is listed more than once"
+      :no_quota(plot) => "plot \"{plot.id}\" is in stratum \"{plot.stratum}\", which has no quota"
+      :quota_too_large(Shortfall { quota, available }) => "stratum \"{quota.stratum}\" has a quota of {quota.count}, but only {available.with_noun("plot", "plots")}"
+    }
+  }
+}
+
+// Whether a selection can be made from this list with these quotas.
+pub spec fn is_valid(plots: [Plot], quotas: [Quota]) -> Bool {
+  plots.all_distinct(plot => plot.id)
+    and quotas.all_distinct(quota => quota.stratum)
+    and (every plot in plots {
+      any quota in quotas { quota.stratum == plot.stratum }
+    })
+    and every quota in quotas {
+      quota.count <= plots.count(plot => plot.stratum == quota.stratum)
+    }
+}
+
+// Whether `ids` are the identifiers of the stratum's plots, in the order of the list.
+pub spec fn lists_stratum(ids: [Str], plots: [Plot], stratum: Str) -> Bool {
+  ids == plots.filter(plot => plot.stratum == stratum).map(plot => plot.id[..])
+}
+
+// Checks the whole plan, and returns the identifiers in each quota's stratum.
+pub fn ids_by_stratum(plots: [Plot], quotas: [Quota]) -> List<List<Str>> fails PlanError {
+  claim succeeds == is_valid(plots, quotas)
+  claim if succeeds {
+    result.size == quotas.size
+      and every at, quota in quotas { lists_stratum(result[at], plots, quota.stratum) }
+  }
+
+  positions = stratum_positions(quotas)
+  if repeated_id(plots) is some(id) { fail :repeated_plot(id) }
+
+  var groups = List.filled(quotas.size, List<Str>())
+  for done, plot in plots {
+    invariant groups.size == quotas.size
+    invariant every at, quota in quotas { lists_stratum(groups[at], plots[..done], quota.stratum) }
+
+    position = positions.get(plot.stratum) else fail :no_quota(plot)
+    groups[position].push(plot.id)
+  }
+
+  for at, quota in quotas {
+    available = groups[at].size
+    if quota.count > available { fail :quota_too_large(Shortfall { quota, available }) }
+  }
+
+  groups
+}
+
+// Maps each stratum's name to the position of its quota.
+fn stratum_positions(quotas: [Quota]) -> Map<Str, Size> fails PlanError {
+  claim succeeds == quotas.all_distinct(quota => quota.stratum)
+  claim if succeeds {
+    every at, quota in quotas { result.get(quota.stratum) == at }
+  }
+
+  claim if succeeds {
+    every name, at in result { at < quotas.size and quotas[at].stratum == name }
+  }
+
+  var positions = Map<Str, Size>()
+  for at, quota in quotas {
+    invariant every i in 0..at { positions.get(quotas[i].stratum) == i }
+    invariant every name, i in positions { i < at and quotas[i].stratum == name }
+
+    if positions.put(quota.stratum, at) is not none { fail :repeated_stratum(quota.stratum) }
+  }
+
+  positions
+}
+
+// Returns the first identifier that's listed for a second time.
+fn repeated_id(plots: [Plot]) -> Str? {
+  claim (result is none) == plots.all_distinct(plot => plot.id)
+
+  var seen = Set<Str>()
+  for plot in plots {
+    if not seen.add(plot.id) { return plot.id }
+  }
+
+  none
+}

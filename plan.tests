@@ -1,0 +1,40 @@
+const plots: List<Plot> = [
+  Plot { id: "W1", stratum: "wetland" },
+  Plot { id: "S1", stratum: "slope" },
+  Plot { id: "W2", stratum: "wetland" },
+]
+
+fn quotas(counts: [(Str, Size)]) -> List<Quota> {
+  counts.map(((stratum, count)) => Quota { stratum, count })
+}
+
+fn rejection(listed: [Plot], counts: [(Str, Size)]) -> Text {
+  _ = ids_by_stratum(listed, quotas(counts)) catch e { return "{e}" }
+  "accepted"
+}
+
+test "plots are grouped in the order of the quotas" {
+  groups = ids_by_stratum(plots, quotas([("slope", 1), ("meadow", 0), ("wetland", 2)]))
+  expect groups.map(ids => ids.join(" ")) == ["S1", "", "W1 W2"]
+}
+
+test "a quota larger than its stratum is rejected" {
+  expect rejection(plots, [("wetland", 2), ("slope", 2)])
+    == `stratum "slope" has a quota of 2, but only 1 plot`
+  expect rejection([], [("meadow", 1)]) == `stratum "meadow" has a quota of 1, but only 0 plots`
+  expect rejection([], [("meadow", 1 << 56)]).ends_with("but only 0 plots")
+}
+
+test "a plot that's listed twice is rejected, in its own stratum or another" {
+  listed = plots + [Plot { id: "W1", stratum: each("wetland", "slope") }]
+  expect rejection(listed, [("wetland", 0), ("slope", 0)]) == `plot "W1" is listed more than once`
+}
+
+test "a stratum needs exactly one quota" {
+  expect rejection(plots, [("wetland", 1), ("Slope", 0)])
+    == `plot "S1" is in stratum "slope", which has no quota`
+  expect rejection(plots, [("wetland", 1), ("slope", 1), ("wetland", 1)])
+    == `stratum "wetland" has more than one quota`
+}
+
+expect rejection([], []) == "accepted"
