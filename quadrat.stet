@@ -8,6 +8,7 @@ must only panic explicitly
 
 import ./keys
 import ./plan
+import ./ranking
 
 pub type SurveyKey = keys.SurveyKey
 pub type Commitment = keys.Commitment
@@ -22,3 +23,6 @@ pub fn check_plan(plots: [Plot], quotas: [Quota]) fails PlanError {
 
   _ = plan.ids_by_stratum(plots, quotas)
 }
+
+// Returns a plot's rank, which is SipHash-2-4 of its identifier. The lowest ranks are chosen.
+pub fn rank(key: SurveyKey, id: Str) -> u64 { ranking.rank(key, id) }
