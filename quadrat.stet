@@ -9,6 +9,7 @@ must only panic explicitly
 import ./keys
 import ./plan
 import ./ranking
+import ./rules
 
 pub type SurveyKey = keys.SurveyKey
 pub type Commitment = keys.Commitment
@@ -26,3 +27,49 @@ pub fn check_plan(plots: [Plot], quotas: [Quota]) fails PlanError {
 
 // Returns a plot's rank, which is SipHash-2-4 of its identifier. The lowest ranks are chosen.
 pub fn rank(key: SurveyKey, id: Str) -> u64 { ranking.rank(key, id) }
+
+// Returns the lowest-ranked plots of each stratum, as many as its quota. They're listed by the name
+// of the stratum, and then from the lowest rank up.
+pub fn select(key: SurveyKey, plots: [Plot], quotas: [Quota]) -> List<Plot> fails PlanError {
+  claim succeeds == plan.is_valid(plots, quotas)
+  claim if succeeds { rules.meets_quotas(result, quotas) }
+  claim if succeeds { rules.is_drawn_from(result, plots) }
+  claim if succeeds { rules.skips_none(key, result, plots) }
+  claim if succeeds { rules.is_in_order(key, result) }
+
+  by_name = quotas.sorted_by(quota => quota.stratum[..])
+  groups = plan.ids_by_stratum(plots, by_name)
+
+  var chosen = List<Plot>()
+  for at, quota in by_name {
+    invariant every plot in chosen {
+      any done in by_name[..at] { done.stratum == plot.stratum }
+    }
+
+    invariant rules.meets_quotas(chosen, by_name[..at])
+    invariant rules.is_drawn_from(chosen, plots)
+    invariant rules.skips_none(key, chosen, plots)
+    invariant rules.is_in_order(key, chosen)
+
+    chosen.append(select_in_stratum(key, groups[at], quota, proof_only(plots)))
+  }
+
+  chosen
+}
+
+// `ids` are the plots of the quota's stratum. The whole list is only there for the claims.
+fn select_in_stratum(
+  key: SurveyKey,
+  ids: [Str],
+  quota: Quota,
+  plots: ProofOnly<List<Plot>>,
+) -> List<Plot> {
+  proved require plan.lists_stratum(ids, plots, quota.stratum), quota.count <= ids.size
+  proved require plots.all_distinct(plot => plot.id)
+  claim result.size == quota.count and every plot in result { plot.stratum == quota.stratum }
+  claim rules.is_drawn_from(result, plots)
+  claim rules.skips_none(key, result, plots)
+  claim rules.is_in_order(key, result)
+
+  ranking.lowest(key, ids, quota.count).map(id => Plot { id, stratum: quota.stratum })
+}

@@ -1,0 +1,71 @@
+import siphash
+
+const strata: List<Text> = ["wetland", "slope", "meadow"]
+
+data Plan { plots: List<Plot>, quotas: List<Quota> }
+
+// Makes a valid plan, with a plot for each number and about `share` / 255 of each stratum wanted.
+fn plan_of(numbers: [u8], shares: [u8; 3]) -> Plan {
+  var plots = List<Plot>(), quotas = List<Quota>()
+  for at, number in numbers {
+    plots.push(Plot { id: "{number}/{at}", stratum: strata[number % 3] })
+  }
+
+  for at, stratum in strata {
+    size = plots.count(plot => plot.stratum == stratum)
+    quotas.push(Quota { stratum, count: (size * shares[at]).ceil_div(255) })
+  }
+
+  Plan { plots, quotas }
+}
+
+// The selection in SPEC.md's words, with none of the package's code.
+fn plain_select(key: SurveyKey, plots: [Plot], quotas: [Quota]) -> List<Plot> {
+  ranked = plots.sorted_by(plot => (siphash.siphash(key.bytes, plot.id.bytes), plot.id[..]))
+  var chosen = List<Plot>()
+  for quota in quotas.sorted_by(quota => quota.stratum[..]) {
+    chosen.extend(ranked.filter(plot => plot.stratum == quota.stratum)[..quota.count])
+  }
+
+  chosen
+}
+
+test "it agrees with a plain version, in any order" (
+  key: SurveyKey,
+  numbers: List<u8>,
+  shares: [u8; 3],
+) {
+  Plan { plots, quotas } = plan_of(numbers, shares)
+  expected = plain_select(key, plots, quotas)
+  expect select(key, plots, quotas) == expected
+  expect select(key, plots.reversed(), quotas.reversed()) == expected
+}
+
+test "it agrees with a plain version on strata too large to sort whole" (key: SurveyKey) {
+  Plan { plots, quotas } = plan_of(List.filled_by(300, n => u8(n % 3)), [1, 25, 128])
+  expect select(key, plots, quotas) == plain_select(key, plots, quotas)
+}
+
+test "one quota that's too large rejects the whole plan" (key: SurveyKey, numbers: List<u8>) {
+  var Plan { plots, quotas } = plan_of(numbers, [255; 3])
+  expect check_plan(plots, quotas) succeeds
+  expect select(key, plots, quotas).size == plots.size
+
+  quotas[each(0..3)].count += 1
+  expect check_plan(plots, quotas) fails :quota_too_large(_)
+  expect select(key, plots, quotas) fails :quota_too_large(_)
+}
+
+// The hash's part in fairness can't be proved. Each plot is expected 300 times, give or take 14.5.
+test "over many keys, each plot is chosen about equally often" {
+  plots = List.filled_by(10, n => Plot { id: "M{n}", stratum: "meadow" })
+  var times = Map<Text, Int>()
+  for n in 0..1000 {
+    key = SurveyKey.from_hex(n.hex(32)) else panic("that's a key")
+    for plot in select(key, plots, [Quota { stratum: "meadow", count: 3 }]) {
+      times.increment(plot.id)
+    }
+  }
+
+  expect times.size == 10 and times.all((_, count) => 240 <= count <= 360)
+}
