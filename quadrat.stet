@@ -6,9 +6,11 @@ pub module
 must be proved
 must only panic explicitly
 
+import sha256
 import ./keys
 import ./plan
 import ./ranking
+import ./report
 import ./rules
 
 pub type SurveyKey = keys.SurveyKey
@@ -17,6 +19,7 @@ pub type Plot = plan.Plot
 pub type Quota = plan.Quota
 pub type PlanError = plan.PlanError
 pub type Shortfall = plan.Shortfall
+pub type Discrepancy = report.Discrepancy
 
 // Fails just when `select` would. It needs no key, so a plan can be checked before it's published.
 pub fn check_plan(plots: [Plot], quotas: [Quota]) fails PlanError {
@@ -55,6 +58,33 @@ pub fn select(key: SurveyKey, plots: [Plot], quotas: [Quota]) -> List<Plot> fail
   }
 
   chosen
+}
+
+// Confirms that the revealed key is the one that was committed to, and that `reported` has the
+// identifiers of just the plots that it selects, in any order. The commitment, the plots and the
+// quotas have to be those that were published before the season.
+pub fn audit(
+  key: SurveyKey,
+  commitment: Commitment,
+  plots: [Plot],
+  quotas: [Quota],
+  reported: [Text],
+) fails PlanError | Discrepancy {
+  claim if succeeds {
+    plan.is_valid(plots, quotas) and commitment.digest == sha256.sha256(key.bytes)
+  }
+
+  claim if succeeds {
+    select(key, plots, quotas) returns chosen and report.names_exactly(reported, chosen)
+  }
+
+  // An honest survey always passes.
+  claim if commitment == key.commitment() and select(key, plots, quotas) returns chosen {
+    if report.names_exactly(reported, chosen) { succeeds }
+  }
+
+  if key.commitment() != commitment { fail Discrepancy.wrong_key }
+  report.compare(reported, select(key, plots, quotas))
 }
 
 // `ids` are the plots of the quota's stratum. The whole list is only there for the claims.

@@ -69,3 +69,36 @@ test "over many keys, each plot is chosen about equally often" {
 
   expect times.size == 10 and times.all((_, count) => 240 <= count <= 360)
 }
+
+test "an honest survey passes its audit" (key: SurveyKey, numbers: List<u8>, shares: [u8; 3]) {
+  Plan { plots, quotas } = plan_of(numbers, shares)
+  reported = plain_select(key, plots, quotas).map(plot => plot.id).sorted()
+  expect audit(key, key.commitment(), plots, quotas, reported) succeeds
+}
+
+// OpenSSL's SipHash puts these in the order "W1", "marais-é", "" under this key.
+const known_key = keys.SurveyKey { bytes: [0, 1, 2, 3, 4, 5, 6, 7, 8, 9, 10, 11, 12, 13, 14, 15] }
+const wetland: List<Plot> = ["", "marais-é", "W1"].map(id => Plot { id, stratum: "wetland" })
+
+fn verdict(key: SurveyKey, count: Size, reported: [Text]) -> Text {
+  quotas = [Quota { stratum: "wetland", count }]
+  audit(key, known_key.commitment(), wetland, quotas, reported) catch e { return "{e}" }
+  "confirmed"
+}
+
+test verdict {
+  known_key, 2, ["marais-é", "W1"] => "confirmed"
+  known_key, 0, []                 => "confirmed"
+  known_key, 2, ["W1", ""]         => `plot "" was reported, but the key doesn't select it`
+  known_key, 1, ["W1", "W9"]       => `plot "W9" was reported, but the key doesn't select it`
+  known_key, 2, ["W1", "W1"]       => `plot "W1" was reported more than once`
+  known_key, 2, ["W1"]             => `plot "marais-é" is selected, but wasn't reported`
+  known_key, 4, []                 => `stratum "wetland" has a quota of 4, but only 3 plots`
+}
+
+test "another key is refused, even if it selects the same plots" {
+  var other = known_key
+  other.bytes[each(0..16)] ^= 1
+  expect verdict(other, 3, ["", "marais-é", "W1"])
+    == "the revealed key isn't the one that was committed to"
+}

@@ -1,0 +1,42 @@
+// Compares the plots that a team reports with those that its key selects.
+
+import ./plan { Plot }
+
+// Why an audit failed. The last three hold a plot's identifier.
+pub type Discrepancy = wrong_key | reported_twice(Text) | not_selected(Text) | not_reported(Text)
+
+pub Discrepancy is Shown {
+  fn text(self) -> Text {
+    match self {
+      :wrong_key => "the revealed key isn't the one that was committed to"
+      :reported_twice(id) => "plot \"{id}\" was reported more than once"
+      :not_selected(id) => "plot \"{id}\" was reported, but the key doesn't select it"
+      :not_reported(id) => "plot \"{id}\" is selected, but wasn't reported"
+    }
+  }
+}
+
+// Whether `reported` names each chosen plot once, and nothing else.
+pub spec fn names_exactly(reported: [Text], chosen: [Plot]) -> Bool {
+  reported.all_distinct(id => id)
+    and (every id in reported {
+      any plot in chosen { plot.id == id }
+    })
+    and every plot in chosen { reported.has(plot.id) }
+}
+
+// Fails with the first discrepancy that it finds.
+pub fn compare(reported: [Text], chosen: [Plot]) fails Discrepancy {
+  claim succeeds == names_exactly(reported, chosen)
+
+  selected = Set.of(chosen.map(plot => plot.id[..]))
+  var seen = Set<Str>()
+  for id in reported {
+    if not selected.has(id) { fail :not_selected(id) }
+    if not seen.add(id) { fail :reported_twice(id) }
+  }
+
+  for plot in chosen {
+    if not seen.has(plot.id) { fail :not_reported(plot.id) }
+  }
+}
