@@ -1,0 +1,50 @@
+// One season of a small survey, from drawing the key to the reviewer's audit.
+
+import quadrat { Commitment, Plot, Quota, SurveyKey }
+
+const plots: List<Plot> = [
+  Plot { id: "W1", stratum: "wetland" },
+  Plot { id: "W2", stratum: "wetland" },
+  Plot { id: "W3", stratum: "wetland" },
+  Plot { id: "W4", stratum: "wetland" },
+  Plot { id: "S1", stratum: "slope" },
+  Plot { id: "S2", stratum: "slope" },
+  Plot { id: "S3", stratum: "slope" },
+  Plot { id: "M1", stratum: "meadow" },
+  Plot { id: "M2", stratum: "meadow" },
+  Plot { id: "M3", stratum: "meadow" },
+]
+
+const quotas: List<Quota> = [
+  Quota { stratum: "wetland", count: 2 },
+  Quota { stratum: "slope", count: 1 },
+  Quota { stratum: "meadow", count: 2 },
+]
+
+fn main() {
+  run_season(SurveyKey.from_bytes(Random.bytes(16)) else panic("a key is 16 bytes"))
+}
+
+fn run_season(key: SurveyKey) {
+  quadrat.check_plan(plots, quotas)
+  commitment = "{key.commitment()}"
+  Console.print("Before the season, the team publishes {commitment}")
+
+  chosen = quadrat.select(key, plots, quotas)
+  for plot in chosen { Console.print("  visit {plot.id} ({plot.stratum})") }
+
+  revealed = key.reveal_hex()
+  Console.print("After the survey, it reveals {revealed}")
+
+  visited = chosen.map(plot => plot.id)
+  Console.print("An honest report: {review(revealed, commitment, visited)}")
+  Console.print("One that skips a plot: {review(revealed, commitment, visited[1..])}")
+}
+
+// A reviewer needs only what was published.
+fn review(key_hex: Str, commitment_hex: Str, visited: [Text]) -> Text {
+  key = SurveyKey.from_hex(key_hex) else return "the key isn't 32 hex digits"
+  commitment = Commitment.from_hex(commitment_hex) else return "the commitment isn't 64 hex digits"
+  quadrat.audit(key, commitment, plots, quotas, visited) catch e { return "{e}" }
+  "confirmed"
+}
