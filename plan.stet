@@ -1,5 +1,8 @@
 // What a team publishes before the season: its plot list, and a quota for each stratum.
 
+import siphash
+import sorted/numbers
+
 // Identifiers and names are compared byte for byte.
 pub data Plot { id: Text, stratum: Text }
 
@@ -98,10 +101,30 @@ fn stratum_positions(quotas: [Quota]) -> Map<Str, Size> fails PlanError {
 fn repeated_id(plots: [Plot]) -> Str? {
   claim (result is none) == plots.all_distinct(plot => plot.id)
 
+  if hashes_all_differ(plots) { return none }
+
   var seen = Set<Str>()
   for plot in plots {
     if not seen.add(plot.id) { return plot.id }
   }
 
   none
+}
+
+// A quick way to rule out repeats, since sorting hashes takes much less time and memory than
+// filling a Set does. The hash needs no secret key, because a collision only costs that slower
+// search.
+fn hashes_all_differ(plots: [Plot]) -> Bool {
+  claim if result { plots.all_distinct(plot => plot.id) }
+
+  var hashes = plots.map(plot => siphash.siphash13([0; 16], 0, plot.id.bytes))
+  spec unsorted = hashes
+  numbers.sort_u64s(edit hashes)
+  proof permutation_distinct(hashes, unsorted, hash => hash)
+  prove if every i in 1..hashes.size { hashes[i - 1] < hashes[i] } {
+    hashes.all_distinct(hash => hash)
+  }
+
+  prove if unsorted.all_distinct(hash => hash) { plots.all_distinct(plot => plot.id) }
+  every i in 1..hashes.size { hashes[i - 1] < hashes[i] }
 }

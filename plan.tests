@@ -38,3 +38,6 @@ test "a stratum needs exactly one quota" {
 }
 
 expect rejection([], []) == "accepted"
+
+// If this gave up on ordinary lists, every answer would still be right, but slower.
+expect hashes_all_differ(plots)
