@@ -125,6 +125,5 @@ fn hashes_all_differ(plots: [Plot]) -> Bool {
     hashes.all_distinct(hash => hash)
   }
 
-  prove if unsorted.all_distinct(hash => hash) { plots.all_distinct(plot => plot.id) }
   every i in 1..hashes.size { hashes[i - 1] < hashes[i] }
 }

@@ -45,6 +45,7 @@ pub fn select(key: SurveyKey, plots: [Plot], quotas: [Quota]) -> List<Plot> fail
 
   var chosen = List<Plot>()
   for at, quota in by_name {
+    // Each rule holds for the strata that are done.
     invariant every plot in chosen {
       any done in by_name[..at] { done.stratum == plot.stratum }
     }
@@ -52,6 +53,8 @@ pub fn select(key: SurveyKey, plots: [Plot], quotas: [Quota]) -> List<Plot> fail
     invariant rules.meets_quotas(chosen, by_name[..at])
     invariant rules.is_drawn_from(chosen, plots)
     invariant rules.skips_none(key, chosen, plots)
+
+    // The strata come in order of name, so appending one keeps the order.
     invariant rules.is_in_order(key, chosen)
 
     chosen.append(select_in_stratum(key, groups[at], quota, proof_only(plots)))

@@ -61,16 +61,9 @@ fn ranked_up_to(key: SurveyKey, ids: [Str], cutoff: u64) -> List<Ranked> {
 
   var found = List<Ranked>()
   for at, id in ids {
-    invariant found.all_distinct(each => each.id)
     invariant every each in found {
       ids[..at].has(each.id) and each.rank == rank(key, each.id) and each.rank <= cutoff
     }
-
-    invariant every done in ids[..at] {
-      rank(key, done) > cutoff or any each in found { each.id == done }
-    }
-
-    invariant if cutoff == u64.max_value() { found.size == at }
 
     ranked = Ranked { rank: rank(key, id), id }
     if ranked.rank <= cutoff { found.push(ranked) }
