@@ -73,16 +73,15 @@ pub fn audit(
   quotas: [Quota],
   reported: [Text],
 ) fails PlanError | Discrepancy {
-  claim if succeeds {
-    plan.is_valid(plots, quotas) and commitment.digest == sha256.sha256(key.bytes)
-  }
+  spec is_committed_key = commitment.digest == sha256.sha256(key.bytes)
 
+  claim if succeeds { is_committed_key and plan.is_valid(plots, quotas) }
   claim if succeeds {
     select(key, plots, quotas) returns chosen and report.names_exactly(reported, chosen)
   }
 
   // An honest survey always passes.
-  claim if commitment == key.commitment() and select(key, plots, quotas) returns chosen {
+  claim if is_committed_key and select(key, plots, quotas) returns chosen {
     if report.names_exactly(reported, chosen) { succeeds }
   }
 

@@ -80,6 +80,8 @@ test "an honest survey passes its audit" (key: SurveyKey, numbers: List<u8>, sha
 const known_key = keys.SurveyKey { bytes: [0, 1, 2, 3, 4, 5, 6, 7, 8, 9, 10, 11, 12, 13, 14, 15] }
 const wetland: List<Plot> = ["", "marais-é", "W1"].map(id => Plot { id, stratum: "wetland" })
 
+expect rank(known_key, "W1") == 0x1ea8d09edac1052b
+
 fn verdict(key: SurveyKey, count: Size, reported: [Text]) -> Text {
   quotas = [Quota { stratum: "wetland", count }]
   audit(key, known_key.commitment(), wetland, quotas, reported) catch e { return "{e}" }
