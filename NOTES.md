@@ -18,3 +18,10 @@
 5. The same key and plot list select the same plots, whatever order the list is in.
 6. An audit passes only for the key that was committed to and exactly the plots that it selects, and
    an honest survey always passes.
+
+## Other rules
+- Identifiers and stratum names are compared byte for byte, with no trimming or case folding, so
+  "W1" and "w1" are two plots, and "W10" comes before "W2". Any text is allowed, even an empty one.
+- An identifier has to be unique across the whole list, and not only within its stratum.
+- A quota may be 0, which is how to leave a stratum out. A stratum with no plots may have that quota.
+- An audit allows no substitute for a plot that couldn't be reached.

@@ -1,3 +1,76 @@
 # quadrat
-A Stet package that chooses ecology survey plots by keyed hash rank within each stratum. The key is
-revealed after the survey, so that anyone can audit the choice.
+A Stet package that chooses ecology survey plots in a way that anyone can audit. Before the season,
+a team publishes its plot list, a quota for each stratum and a commitment to a secret key. The
+package ranks each plot by a hash of its identifier under that key, and takes the lowest in each
+stratum. After the survey the team reveals the key, and a reviewer reruns the selection.
+
+**Have someone independent draw the key, once the plot list is final.** An audit shows that the key
+wasn't changed. It can't show that the team didn't try many keys before it committed to one.
+
+## Using it
+Add it with `stet add PATH/TO/THIS/FOLDER survey/quadrat`.
+
+```stet
+import survey/quadrat { Plot, Quota, SurveyKey }
+
+fn main() {
+  plots = [
+    Plot { id: "W1", stratum: "wetland" },
+    Plot { id: "W2", stratum: "wetland" },
+    Plot { id: "S1", stratum: "slope" },
+    Plot { id: "S2", stratum: "slope" },
+  ]
+
+  quotas = [Quota { stratum: "wetland", count: 1 }, Quota { stratum: "slope", count: 1 }]
+
+  // Before the season: publish the commitment, and keep `key.reveal_hex()` somewhere safe.
+  key = SurveyKey.from_bytes(Random.bytes(16)) else panic("a key is 16 bytes")
+  commitment = key.commitment()
+  Console.print("commitment {commitment}")
+
+  chosen = quadrat.select(key, plots, quotas)
+  for plot in chosen { Console.print("visit {plot.id} ({plot.stratum})") }
+
+  // After the survey: reveal the key. The audit fails if anything doesn't match.
+  Console.print("key {key.reveal_hex()}")
+  quadrat.audit(key, commitment, plots, quotas, chosen.map(plot => plot.id))
+}
+```
+
+| Call | What it does |
+|-|-|
+| `check_plan(plots, quotas)` | Checks a plan before it's published, with no key. It fails with a `PlanError` if a quota is larger than its stratum, a plot is listed twice, or a stratum has no quota or several. |
+| `select(key, plots, quotas)` | Makes the same check, and returns the chosen plots by stratum name and then from the lowest rank up. |
+| `audit(key, commitment, plots, quotas, reported)` | Confirms the key and the reported identifiers, in any order. It fails with the first `Discrepancy` that it finds, or a `PlanError`. |
+| `rank(key, id)` | Returns one plot's rank. |
+| `SurveyKey.from_hex(text)`, `Commitment.from_hex(text)` | Read what a team published, or return none. |
+
+Use a new key for each survey. `stet run demo/main.stet` shows a whole season, with a reviewer who
+has only the published text. Choosing 10,000 of a million plots takes about 70 ms on one core.
+
+## Auditing without this package
+- The **key** is 16 bytes, and its **commitment** is their SHA-256. Both are published in hex.
+- A plot's **rank** is SipHash-2-4 of its identifier's UTF-8 bytes under the key, as an unsigned
+  64-bit number. A tool that gives the hash as 8 bytes, as OpenSSL does, gives it little-endian.
+- In each stratum, sort by rank and then by the identifier's bytes, and take the first `count`.
+
+## What's proved
+For every key, plot list and set of quotas, as long as the call doesn't run out of room:
+- A plan is accepted exactly when it has none of the faults listed for `check_plan`. So a quota
+  larger than its stratum is rejected, and no plots are returned.
+- Each stratum yields exactly its quota.
+- No plot is selected twice, and each is on the list under the stratum that it was selected for.
+- No plot is passed over for one of its stratum that ranks higher, and a tie goes to the lower
+  identifier.
+- Reordering the plots or the quotas changes neither whether they're accepted nor the result.
+- An audit passes exactly when the plan is accepted, the key's SHA-256 is the commitment, and the
+  report names each selected plot once and nothing else.
+
+## What's only tested
+- Which reason a rejected plan or a failed audit gives, and its wording.
+- Reading and writing keys and commitments as hex.
+- That the hashes match other programs' (OpenSSL and Python), on a few known values.
+- That each plot is about equally likely to be chosen, over 1,000 keys.
+
+That nobody can predict ranks without the key, or find a second key for a commitment, rests on
+SipHash and SHA-256. Stet's versions of those haven't been reviewed by a cryptographer.
