@@ -2,7 +2,7 @@
 
 import ./keys { SurveyKey }
 import ./plan { Plot, Quota }
-import ./quadrat { select }
+import ./quadrat { rank, select }
 import ./rules
 
 // Reordering the plots or the quotas changes neither whether they're accepted nor what's selected.
@@ -23,6 +23,23 @@ pub proof fn order_is_ignored(
 
   if select(key, plots, quotas) returns a and select(key, other_plots, other_quotas) returns b {
     only_one_selection(key, plots, quotas, a, b)
+  }
+}
+
+// A reviewer who checks a selection with `rank` never finds a plot that should have been chosen.
+pub proof fn rank_confirms_selection(
+  key: SurveyKey,
+  plots: [Plot],
+  quotas: [Quota],
+  taken: Plot,
+  left: Plot,
+) {
+  require plots.has(left), left.stratum == taken.stratum
+  claim if select(key, plots, quotas) returns chosen
+      and chosen.has(taken)
+      and not chosen.has(left) {
+    rank(key, taken.id) < rank(key, left.id)
+      or (rank(key, taken.id) == rank(key, left.id) and taken.id < left.id)
   }
 }
 

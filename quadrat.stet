@@ -7,6 +7,7 @@ must be proved
 must only panic explicitly
 
 import sha256
+import siphash
 import ./keys
 import ./plan
 import ./ranking
@@ -29,7 +30,11 @@ pub fn check_plan(plots: [Plot], quotas: [Quota]) fails PlanError {
 }
 
 // Returns a plot's rank, which is SipHash-2-4 of its identifier. The lowest ranks are chosen.
-pub fn rank(key: SurveyKey, id: Str) -> u64 { ranking.rank(key, id) }
+pub fn rank(key: SurveyKey, id: Str) -> u64 {
+  claim result == siphash.siphash(key.bytes, id.bytes)
+
+  ranking.rank(key, id)
+}
 
 // Returns the lowest-ranked plots of each stratum, as many as its quota. They're listed by the name
 // of the stratum, and then from the lowest rank up.

@@ -80,7 +80,49 @@ test "an honest survey passes its audit" (key: SurveyKey, numbers: List<u8>, sha
 const known_key = keys.SurveyKey { bytes: [0, 1, 2, 3, 4, 5, 6, 7, 8, 9, 10, 11, 12, 13, 14, 15] }
 const wetland: List<Plot> = ["", "marais-é", "W1"].map(id => Plot { id, stratum: "wetland" })
 
-expect rank(known_key, "W1") == 0x1ea8d09edac1052b
+// These are from OpenSSL. Nothing in an identifier is trimmed, folded, normalized or cut off.
+test rank {
+  known_key, "W1"                 => 0x1ea8d09edac1052b
+  known_key, "w1"                 => 0x8751edb3319b1da2
+  known_key, " W1"                => 0x52a4cdb8dc6fe0af
+  known_key, "W1 "                => 0xbc9fcccaef21d02d
+  known_key, "W1\n"               => 0x4ee45e08d6d1ef29
+  known_key, "W1\u{0}"            => 0x4327f97159c679c3
+  known_key, "marais-é"           => 0x20bfbb40cc2eca6d
+  known_key, "marais-e\u{301}"    => 0x374a71f8d6815ea8
+  known_key, "x".repeat(64)       => 0x59271bbbdfb8c3ab
+  known_key, "x".repeat(64) + "1" => 0x71c5e1078f88a9bf
+  known_key, "x".repeat(70_000)   => 0x52dcd38474490199
+}
+
+// These would be one plot or one stratum if they were tidied up, or cut short.
+const lookalikes: List<Text> = [
+  "",
+  " ",
+  "W1",
+  "w1",
+  " W1",
+  "W1 ",
+  "W1\u{0}",
+  "marais-é",
+  "marais-e\u{301}",
+  "x".repeat(300) + "1",
+  "x".repeat(300) + "2",
+]
+
+test "sorting by the public rank gives the selection" (key: SurveyKey, others: Set<Text>) {
+  ids = others.union(Set.of(lookalikes)).keys()
+  plots = ids.map(id => Plot { id, stratum: "meadow" })
+  by_rank = plots.sorted_by(plot => (rank(key, plot.id), plot.id[..]))
+  count = each(1, 5, plots.size)
+  expect select(key, plots, [Quota { stratum: "meadow", count }]) == by_rank[..count]
+}
+
+test "strata whose names look alike each get their own quota" (key: SurveyKey) {
+  plots = lookalikes.flat_map(stratum => ["a", "b"].map(id => Plot { id: id + stratum, stratum }))
+  quotas = lookalikes.map(stratum => Quota { stratum, count: 1 })
+  expect select(key, plots, quotas) == plain_select(key, plots, quotas)
+}
 
 fn verdict(key: SurveyKey, count: Size, reported: [Text]) -> Text {
   quotas = [Quota { stratum: "wetland", count }]
