@@ -42,6 +42,20 @@ pub spec fn is_valid(plots: [Plot], quotas: [Quota]) -> Bool {
     }
 }
 
+// Whether the plan really has this fault, in the plot or the stratum that it names.
+pub spec fn has_fault(plots: [Plot], quotas: [Quota], fault: PlanError) -> Bool {
+  match fault {
+    :repeated_stratum(name) => quotas.count(quota => quota.stratum == name) > 1
+    :repeated_plot(id) => plots.count(plot => plot.id == id) > 1
+    :no_quota(plot) => plots.has(plot) and every quota in quotas { quota.stratum != plot.stratum }
+    :quota_too_large(Shortfall { quota, available }) => {
+      quotas.has(quota)
+        and available == plots.count(plot => plot.stratum == quota.stratum)
+        and quota.count > available
+    }
+  }
+}
+
 // Whether `ids` are the identifiers of the stratum's plots, in the order of the list.
 pub spec fn lists_stratum(ids: [Str], plots: [Plot], stratum: Str) -> Bool {
   ids == plots.filter(plot => plot.stratum == stratum).map(plot => plot.id[..])
@@ -50,6 +64,7 @@ pub spec fn lists_stratum(ids: [Str], plots: [Plot], stratum: Str) -> Bool {
 // Checks the whole plan, and returns the identifiers in each quota's stratum.
 pub fn ids_by_stratum(plots: [Plot], quotas: [Quota]) -> List<List<Str>> fails PlanError {
   claim succeeds == is_valid(plots, quotas)
+  claim if fails fault { has_fault(plots, quotas, fault) }
   claim if succeeds {
     result.size == quotas.size
       and every at, quota in quotas { lists_stratum(result[at], plots, quota.stratum) }
@@ -78,6 +93,10 @@ pub fn ids_by_stratum(plots: [Plot], quotas: [Quota]) -> List<List<Str>> fails P
 // Maps each stratum's name to the position of its quota.
 fn stratum_positions(quotas: [Quota]) -> Map<Str, Size> fails PlanError {
   claim succeeds == quotas.all_distinct(quota => quota.stratum)
+  claim if fails fault {
+    fault is :repeated_stratum(name) and quotas.count(quota => quota.stratum == name) > 1
+  }
+
   claim if succeeds {
     every at, quota in quotas { result.get(quota.stratum) == at }
   }
@@ -100,11 +119,14 @@ fn stratum_positions(quotas: [Quota]) -> Map<Str, Size> fails PlanError {
 // Returns the first identifier that's listed for a second time.
 fn repeated_id(plots: [Plot]) -> Str? {
   claim (result is none) == plots.all_distinct(plot => plot.id)
+  claim if result is some(id) { plots.count(plot => plot.id == id) > 1 }
 
   if hashes_all_differ(plots) { return none }
 
   var seen = Set<Str>()
-  for plot in plots {
+  for at, plot in plots {
+    invariant every id in seen { plots[..at].count(each => each.id == id) > 0 }
+
     if not seen.add(plot.id) { return plot.id }
   }
 

@@ -25,6 +25,7 @@ pub type Discrepancy = report.Discrepancy
 // Fails just when `select` would. It needs no key, so a plan can be checked before it's published.
 pub fn check_plan(plots: [Plot], quotas: [Quota]) fails PlanError {
   claim succeeds == plan.is_valid(plots, quotas)
+  claim if fails fault { plan.has_fault(plots, quotas, fault) }
 
   _ = plan.ids_by_stratum(plots, quotas)
 }
@@ -40,6 +41,7 @@ pub fn rank(key: SurveyKey, id: Str) -> u64 {
 // of the stratum, and then from the lowest rank up.
 pub fn select(key: SurveyKey, plots: [Plot], quotas: [Quota]) -> List<Plot> fails PlanError {
   claim succeeds == plan.is_valid(plots, quotas)
+  claim if fails fault { plan.has_fault(plots, quotas, fault) }
   claim if succeeds { rules.meets_quotas(result, quotas) }
   claim if succeeds { rules.is_drawn_from(result, plots) }
   claim if succeeds { rules.skips_none(key, result, plots) }

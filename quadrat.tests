@@ -56,6 +56,54 @@ test "one quota that's too large rejects the whole plan" (key: SurveyKey, number
   expect select(key, plots, quotas) fails :quota_too_large(_)
 }
 
+// Whatever is at fault below is neither first nor last, in its list or by name.
+const sound_plan = Plan {
+  plots: [
+    Plot { id: "M1", stratum: "meadow" },
+    Plot { id: "S1", stratum: "slope" },
+    Plot { id: "S2", stratum: "slope" },
+    Plot { id: "W1", stratum: "wetland" },
+  ],
+  quotas: [
+    Quota { stratum: "wetland", count: 1 },
+    Quota { stratum: "slope", count: 2 },
+    Quota { stratum: "meadow", count: 0 },
+  ],
+}
+
+fn expect_rejected(plan: Plan, fault: PlanError) {
+  Plan { plots, quotas } = plan
+  expect check_plan(plots, quotas) fails found and found == fault
+  expect select(known_key, plots, quotas) fails found and found == fault
+  expect audit(known_key, known_key.commitment(), plots, quotas, []) fails PlanError(found)
+    and found == fault
+}
+
+test "a rejection names the plot that's listed twice" {
+  var faulty = sound_plan
+  faulty.plots.insert(each(1..4), Plot { id: "S1", stratum: each("slope", "meadow") })
+  expect_rejected(faulty, :repeated_plot("S1"))
+}
+
+test "a rejection names the stratum that has two quotas" {
+  var faulty = sound_plan
+  faulty.quotas.insert(each(1..3), Quota { stratum: "slope", count: each(0, 2) })
+  expect_rejected(faulty, :repeated_stratum("slope"))
+}
+
+test "a rejection names the plot whose stratum has no quota" {
+  var faulty = sound_plan
+  stray = Plot { id: "R1", stratum: each("ridge", "Slope", "slope ") }
+  faulty.plots.insert(each(1..4), stray)
+  expect_rejected(faulty, :no_quota(stray))
+}
+
+test "a rejection names the quota that's too large, and how many plots there are" {
+  var faulty = sound_plan
+  faulty.quotas[1].count = each(3, 1 << 56)
+  expect_rejected(faulty, :quota_too_large(Shortfall { quota: faulty.quotas[1], available: 2 }))
+}
+
 // The hash's part in fairness can't be proved. Each plot is expected 300 times, give or take 14.5.
 test "over many keys, each plot is chosen about equally often" {
   plots = List.filled_by(10, n => Plot { id: "M{n}", stratum: "meadow" })
