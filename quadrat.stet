@@ -92,6 +92,13 @@ pub fn audit(
     if report.names_exactly(reported, chosen) { succeeds }
   }
 
+  // A team is never blamed for what it didn't do.
+  claim (fails Discrepancy(:wrong_key)) == not is_committed_key
+  claim if fails PlanError(fault) { plan.has_fault(plots, quotas, fault) }
+  claim if is_committed_key and fails Discrepancy(fault) {
+    select(key, plots, quotas) returns chosen and report.has_fault(reported, chosen, fault)
+  }
+
   if key.commitment() != commitment { fail Discrepancy.wrong_key }
   report.compare(reported, select(key, plots, quotas))
 }

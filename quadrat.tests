@@ -183,9 +183,40 @@ test verdict {
   known_key, 0, []                 => "confirmed"
   known_key, 2, ["W1", ""]         => `plot "" was reported, but the key doesn't select it`
   known_key, 1, ["W1", "W9"]       => `plot "W9" was reported, but the key doesn't select it`
+  known_key, 1, ["w1"]             => `plot "w1" was reported, but the key doesn't select it`
+  known_key, 1, ["W1 "]            => `plot "W1 " was reported, but the key doesn't select it`
   known_key, 2, ["W1", "W1"]       => `plot "W1" was reported more than once`
   known_key, 2, ["W1"]             => `plot "marais-é" is selected, but wasn't reported`
   known_key, 4, []                 => `stratum "wetland" has a quota of 4, but only 3 plots`
+}
+
+test "a failed audit names the plot that's at fault, wherever it is" (key: SurveyKey) {
+  Plan { plots, quotas } = plan_of([0, 0, 0, 1, 1, 2, 2, 2], [128; 3])
+  honest = plain_select(key, plots, quotas).map(plot => plot.id)
+  spare = plots.first_where(plot => not honest.has(plot.id)) else panic("three are left out")
+  at = each(0..5)
+
+  var reported = copy honest
+  reported.insert(each(0, 2, 5), honest[at])
+  expect audit(key, key.commitment(), plots, quotas, reported) fails Discrepancy(found)
+    and found == :reported_twice(honest[at])
+
+  // A substitute isn't allowed, even from the list.
+  reported = copy honest
+  reported[at] = spare.id
+  expect audit(key, key.commitment(), plots, quotas, reported) fails Discrepancy(found)
+    and found == :not_selected(spare.id)
+
+  reported.remove(at)
+  expect audit(key, key.commitment(), plots, quotas, reported) fails Discrepancy(found)
+    and found == :not_reported(honest[at])
+}
+
+test "a wrong key is reported before anything else" {
+  var other = known_key
+  other.bytes[0] ^= 1
+  expect verdict(other, each(2, 4), ["W9"])
+    == "the revealed key isn't the one that was committed to"
 }
 
 test "another key is refused, even if it selects the same plots" {

@@ -25,13 +25,26 @@ pub spec fn names_exactly(reported: [Text], chosen: [Plot]) -> Bool {
     and every plot in chosen { reported.has(plot.id) }
 }
 
+// Whether the report really has this fault, in the plot that it names.
+pub spec fn has_fault(reported: [Text], chosen: [Plot], fault: Discrepancy) -> Bool {
+  match fault {
+    :wrong_key => false
+    :reported_twice(id) => reported.count(each => each == id) > 1
+    :not_selected(id) => reported.has(id) and every plot in chosen { plot.id != id }
+    :not_reported(id) => not reported.has(id) and any plot in chosen { plot.id == id }
+  }
+}
+
 // Fails with the first discrepancy that it finds.
 pub fn compare(reported: [Text], chosen: [Plot]) fails Discrepancy {
   claim succeeds == names_exactly(reported, chosen)
+  claim if fails fault { has_fault(reported, chosen, fault) }
 
   selected = Set.of(chosen.map(plot => plot.id[..]))
   var seen = Set<Str>()
-  for id in reported {
+  for at, id in reported {
+    invariant every earlier in seen { reported[..at].count(each => each == earlier) > 0 }
+
     if not selected.has(id) { fail :not_selected(id) }
     if not seen.add(id) { fail :reported_twice(id) }
   }
