@@ -19,3 +19,18 @@ test "a key or a commitment of the wrong size is refused" {
 
 expect SurveyKey.from_hex("g".repeat(32)) is none
 expect Commitment.from_hex("g".repeat(64)) is none
+
+// Tries `extra` both beside the full count of digits, and in place of some of them.
+test "nothing may come before, between or after the digits" {
+  extra = each("0x", "0X", "#", "+", "-", ":", "_", " ", "\n", "\r\n", "\u{0}", "\u{feff}", "é")
+  digits = "a".repeat(each(32, 64))
+  kept = digits[each(0, extra.size)..]
+  at = each(0, 8, kept.size)
+  text = "{kept[..at]}{extra}{kept[at..]}"
+  expect SurveyKey.from_hex(text) is none
+  expect Commitment.from_hex(text) is none
+}
+
+test "a commitment reads the same in either case" (commitment: Commitment) {
+  expect Commitment.from_hex("{commitment}".upper_ascii()) == commitment
+}

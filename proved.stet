@@ -1,6 +1,7 @@
 // The rules that compare two calls. Nothing here is compiled.
 
-import ./keys { SurveyKey }
+import sha256
+import ./keys { Commitment, SurveyKey }
 import ./plan { Plot, Quota }
 import ./quadrat { rank, select }
 import ./rules
@@ -41,6 +42,17 @@ pub proof fn rank_confirms_selection(
     rank(key, taken.id) < rank(key, left.id)
       or (rank(key, taken.id) == rank(key, left.id) and taken.id < left.id)
   }
+}
+
+// A reviewer who reads the published text gets the team's own key and commitment.
+pub proof fn published_text_reads_back(key: SurveyKey, commitment: Commitment) {
+  claim SurveyKey.from_hex(key.reveal_hex()) == key
+  claim Commitment.from_hex(commitment.text()) == commitment
+}
+
+// What a team publishes is what `audit`, or any other program, expects of its key.
+pub proof fn commitment_is_sha256(key: SurveyKey) {
+  claim key.commitment().digest == sha256.sha256(key.bytes)
 }
 
 spec fn is_selection(key: SurveyKey, plots: [Plot], quotas: [Quota], chosen: [Plot]) -> Bool {
