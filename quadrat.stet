@@ -24,6 +24,8 @@ pub type Discrepancy = report.Discrepancy
 
 // Fails just when `select` would. It needs no key, so a plan can be checked before it's published.
 pub fn check_plan(plots: [Plot], quotas: [Quota]) fails PlanError {
+  claim never panics
+  claim terminates
   claim succeeds == plan.is_valid(plots, quotas)
   claim if fails fault { plan.has_fault(plots, quotas, fault) }
 
@@ -40,6 +42,8 @@ pub fn rank(key: SurveyKey, id: Str) -> u64 {
 // Returns the lowest-ranked plots of each stratum, as many as its quota. They're listed by the name
 // of the stratum, and then from the lowest rank up.
 pub fn select(key: SurveyKey, plots: [Plot], quotas: [Quota]) -> List<Plot> fails PlanError {
+  claim never panics
+  claim terminates
   claim succeeds == plan.is_valid(plots, quotas)
   claim if fails fault { plan.has_fault(plots, quotas, fault) }
   claim if succeeds { rules.meets_quotas(result, quotas) }
@@ -82,6 +86,8 @@ pub fn audit(
 ) fails PlanError | Discrepancy {
   spec is_committed_key = commitment.digest == sha256.sha256(key.bytes)
 
+  claim never panics
+  claim terminates
   claim if succeeds { is_committed_key and plan.is_valid(plots, quotas) }
   claim if succeeds {
     select(key, plots, quotas) returns chosen and report.names_exactly(reported, chosen)

@@ -43,7 +43,10 @@ pub fn compare(reported: [Text], chosen: [Plot]) fails Discrepancy {
   selected = Set.of(chosen.map(plot => plot.id[..]))
   var seen = Set<Str>()
   for at, id in reported {
+    // `seen` holds just the identifiers so far, which are all different and all selected.
     invariant every earlier in seen { reported[..at].count(each => each == earlier) > 0 }
+    invariant every i in 0..at { seen.has(reported[i]) and selected.has(reported[i]) }
+    invariant reported[..at].all_distinct(each => each)
 
     if not selected.has(id) { fail :not_selected(id) }
     if not seen.add(id) { fail :reported_twice(id) }
