@@ -37,6 +37,17 @@ test "a stratum needs exactly one quota" {
     == `stratum "wetland" has more than one quota`
 }
 
+test "a rejection's text has the names just as they were given" (id: Text, stratum: Text) {
+  expect "{PlanError.repeated_stratum(stratum)}" == "stratum \"{stratum}\" has more than one quota"
+  expect "{PlanError.repeated_plot(id)}" == "plot \"{id}\" is listed more than once"
+  expect "{PlanError.no_quota(Plot { id, stratum })}"
+    == "plot \"{id}\" is in stratum \"{stratum}\", which has no quota"
+
+  shortfall = Shortfall { quota: Quota { stratum, count: 7 }, available: 2 }
+  expect "{PlanError.quota_too_large(shortfall)}"
+    == "stratum \"{stratum}\" has a quota of 7, but only 2 plots"
+}
+
 expect rejection([], []) == "accepted"
 
 // If this gave up on ordinary lists, every answer would still be right, but slower.
