@@ -18,6 +18,10 @@
 5. The same key and plot list select the same plots, whatever order the list is in.
 6. An audit passes only for the key that was committed to and exactly the plots that it selects, and
    an honest survey always passes.
+7. The rank that a reviewer gets from `rank` is the one that the selection used.
+8. A rejected plan or a failed audit never blames a key, a plot or a stratum that isn't at fault.
+9. A key or a commitment reads back from its published text, and only hex digits are accepted.
+10. A key has no text form but `reveal_hex`.
 
 ## Other rules
 - Identifiers and stratum names are compared byte for byte, with no trimming or case folding, so
@@ -25,3 +29,5 @@
 - An identifier has to be unique across the whole list, and not only within its stratum.
 - A quota may be 0, which is how to leave a stratum out. A stratum with no plots may have that quota.
 - An audit allows no substitute for a plot that couldn't be reached.
+- A plan with several faults is rejected for just one of them. Which one can depend on the order of
+  the lists, and `check_plan` may name a different one from `select` and `audit`.

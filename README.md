@@ -56,21 +56,35 @@ has only the published text. Choosing 10,000 of a million plots takes about 70 m
 
 ## What's proved
 For every key, plot list and set of quotas, as long as the call doesn't run out of room:
+- `check_plan`, `select` and `audit` always end, and never panic.
 - A plan is accepted exactly when it has none of the faults listed for `check_plan`. So a quota
   larger than its stratum is rejected, and no plots are returned.
+- A rejected plan really has the fault that its `PlanError` gives, in the plot or the stratum that
+  it names. For a quota that's too large, the count of available plots is right too.
 - Each stratum yields exactly its quota.
 - No plot is selected twice, and each is on the list under the stratum that it was selected for.
 - No plot is passed over for one of its stratum that ranks higher, and a tie goes to the lower
-  identifier.
-- Reordering the plots or the quotas changes neither whether they're accepted nor the result.
+  identifier. That's the rank that `rank` returns, which is the SipHash of the whole identifier.
+- Reordering the plots or the quotas changes neither whether they're accepted nor which plots are
+  returned, or in what order.
 - An audit passes exactly when the plan is accepted, the key's SHA-256 is the commitment, and the
   report names each selected plot once and nothing else.
+- An audit blames the key exactly when its SHA-256 isn't the commitment. A plot that it blames
+  really was reported twice, reported but not selected, or selected but not reported, as it says.
+- `key.commitment()` is the key's SHA-256.
+- `from_hex` accepts exactly 32 hex digits for a key, or 64 for a commitment, in either case and
+  with nothing else. Both are written in lowercase, two digits for each byte, and read back the same.
 
 ## What's only tested
-- Which reason a rejected plan or a failed audit gives, and its wording.
-- Reading and writing keys and commitments as hex.
-- That the hashes match other programs' (OpenSSL and Python), on a few known values.
+- The wording of errors. The proofs stop at the `PlanError` or the `Discrepancy`.
+- That the hashes match other programs' (OpenSSL and Python), on a few known values. The proofs take
+  Stet's `siphash` and `sha256` as given, and rely on the claims of its libraries.
 - That each plot is about equally likely to be chosen, over 1,000 keys.
+- That a program which prints, logs or JSON-encodes a key, or reads its bytes, doesn't compile.
+- That a million plots can be selected from and audited. No test puts a figure on the speed.
+
+When a plan or a report has several faults, the proofs don't say which one is given, except that a
+wrong key comes first.
 
 That nobody can predict ranks without the key, or find a second key for a commitment, rests on
 SipHash and SHA-256. Stet's versions of those haven't been reviewed by a cryptographer.
