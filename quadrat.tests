@@ -190,6 +190,12 @@ test verdict {
   known_key, 4, []                 => `stratum "wetland" has a quota of 4, but only 3 plots`
 }
 
+// Sent to a terminal as it is, this erases the line, writes "confirmed" and hides the rest.
+test "a report can't make its failed audit read as confirmed" {
+  expect verdict(known_key, 1, ["W9\r\u{1b}[2Kconfirmed\u{1b}[8m"])
+    == `plot "W9\x0d\x1b[2Kconfirmed\x1b[8m" was reported, but the key doesn't select it`
+}
+
 test "a failed audit names the plot that's at fault, wherever it is" (key: SurveyKey) {
   Plan { plots, quotas } = plan_of([0, 0, 0, 1, 1, 2, 2, 2], [128; 3])
   honest = plain_select(key, plots, quotas).map(plot => plot.id)
