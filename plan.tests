@@ -1,3 +1,5 @@
+import ./helpers { expect_names, tricks }
+
 const plots: List<Plot> = [
   Plot { id: "W1", stratum: "wetland" },
   Plot { id: "S1", stratum: "slope" },
@@ -37,15 +39,22 @@ test "a stratum needs exactly one quota" {
     == `stratum "wetland" has more than one quota`
 }
 
-test "a rejection's text has the names just as they were given" (id: Text, stratum: Text) {
-  expect "{PlanError.repeated_stratum(stratum)}" == "stratum \"{stratum}\" has more than one quota"
-  expect "{PlanError.repeated_plot(id)}" == "plot \"{id}\" is listed more than once"
-  expect "{PlanError.no_quota(Plot { id, stratum })}"
-    == "plot \"{id}\" is in stratum \"{stratum}\", which has no quota"
+test "a rejection's text names any plot or stratum, and is safe to print" (start: Text) {
+  for trick in tricks {
+    name = start + trick
+    expect_names("{PlanError.repeated_stratum(name)}", "stratum ", name, " has more than one quota")
+    expect_names("{PlanError.repeated_plot(name)}", "plot ", name, " is listed more than once")
 
-  shortfall = Shortfall { quota: Quota { stratum, count: 7 }, available: 2 }
-  expect "{PlanError.quota_too_large(shortfall)}"
-    == "stratum \"{stratum}\" has a quota of 7, but only 2 plots"
+    odd_id = PlanError.no_quota(Plot { id: name, stratum: "dry slope" })
+    expect_names("{odd_id}", "plot ", name, ` is in stratum "dry slope", which has no quota`)
+
+    odd_stratum = PlanError.no_quota(Plot { id: "S 1", stratum: name })
+    expect_names("{odd_stratum}", `plot "S 1" is in stratum `, name, ", which has no quota")
+
+    shortfall = Shortfall { quota: Quota { stratum: name, count: 7 }, available: 2 }
+    too_large = PlanError.quota_too_large(shortfall)
+    expect_names("{too_large}", "stratum ", name, " has a quota of 7, but only 2 plots")
+  }
 }
 
 expect rejection([], []) == "accepted"

@@ -1,6 +1,20 @@
-test "a discrepancy's text has the identifier just as it was given" (id: Text) {
-  plot = "plot \"{id}\""
-  expect "{Discrepancy.reported_twice(id)}" == "{plot} was reported more than once"
-  expect "{Discrepancy.not_selected(id)}" == "{plot} was reported, but the key doesn't select it"
-  expect "{Discrepancy.not_reported(id)}" == "{plot} is selected, but wasn't reported"
+import ./helpers { expect_names, tricks }
+
+fn expect_discrepancies_name(id: Str) {
+  expect_names("{Discrepancy.reported_twice(id)}", "plot ", id, " was reported more than once")
+  expect_names(
+    "{Discrepancy.not_selected(id)}",
+    "plot ",
+    id,
+    " was reported, but the key doesn't select it",
+  )
+  expect_names("{Discrepancy.not_reported(id)}", "plot ", id, " is selected, but wasn't reported")
+}
+
+test "a discrepancy's text names any plot, and is safe to print" (start: Text) {
+  for trick in tricks { expect_discrepancies_name(start + trick) }
+}
+
+test "a long identifier can't push the rest of the text off the screen" {
+  expect_discrepancies_name(each("x", " ", "é").repeat(each(500, 1000, 1001, 70_000)))
 }

@@ -1,0 +1,43 @@
+import codec
+
+// Each of these could rewrite a reviewer's screen, or pass for the message's own words.
+pub const tricks: List<Text> = [
+  "",
+  "\n",
+  "\r",
+  "\u{8}",
+  "\u{1b}[2K",
+  "\u{7f}",
+  "\u{9b}2K",
+  "\u{2028}",
+  "\u{202e}",
+  " is fine, but W2",
+  `" is fine, but "W2`,
+  `\x22`,
+]
+
+// Expects `message` to be safe to print, and to give `name` as one word or one quotation between
+// `before` and `after`.
+pub fn expect_names(message: Str, before: Str, name: Str, after: Str) {
+  expect not message.char_list().any(c => c.is_unsafe_to_print())
+  expect message.starts_with(before) and message.ends_with(after)
+  expected = if name.size > 1000 { "{name.first_bytes(1000)}..." } else { "{name}" }
+  expect read_name(message[before.size..message.size - after.size]) == expected
+}
+
+// Reads a bare word, or a quotation in which `\xhh` stands for a byte.
+fn read_name(shown: Str) -> Text? {
+  if not shown.has('"') {
+    return if shown.words().list() == [shown] { shown } else { none }
+  }
+
+  ["", quoted, ""] = shown.split('"').list() else return none
+  parts = quoted.split_text(`\x`)
+  var name = copy parts[0].bytes
+  for part in parts[1..] {
+    name.extend(try codec.from_hex(try part.slice(0, 2)))
+    name.extend(part[2..])
+  }
+
+  name.into_text()
+}
