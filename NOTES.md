@@ -22,6 +22,7 @@
 8. A rejected plan or a failed audit never blames a key, a plot or a stratum that isn't at fault.
 9. A key or a commitment reads back from its published text, and only hex digits are accepted.
 10. A key has no text form but `reveal_hex`.
+11. No identifier or stratum name can rewrite an error's text on a reviewer's screen.
 
 ## Other rules
 - Identifiers and stratum names are compared byte for byte, with no trimming or case folding, so
@@ -31,3 +32,6 @@
 - An audit allows no substitute for a plot that couldn't be reached.
 - A plan with several faults is rejected for just one of them. Which one can depend on the order of
   the lists, and `check_plan` may name a different one from `select` and `audit`.
+- An error's text gives a plain name such as W1 as it is, and any other in quotes, with quotes,
+  backslashes and control characters as `\xhh`. It cuts a name off after 1,000 bytes. The `PlanError`
+  or the `Discrepancy` itself holds the exact name.

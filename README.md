@@ -29,7 +29,7 @@ fn main() {
   Console.print("commitment {commitment}")
 
   chosen = quadrat.select(key, plots, quotas)
-  for plot in chosen { Console.print("visit {plot.id} ({plot.stratum})") }
+  for plot in chosen { Console.line("visit {plot.id} ({plot.stratum})") }
 
   // After the survey: reveal the key. The audit fails if anything doesn't match.
   Console.print("key {key.reveal_hex()}")
@@ -76,7 +76,8 @@ For every key, plot list and set of quotas, as long as the call doesn't run out 
   with nothing else. Both are written in lowercase, two digits for each byte, and read back the same.
 
 ## What's only tested
-- The wording of errors. The proofs stop at the `PlanError` or the `Discrepancy`.
+- The wording of errors, and that it's safe to print whatever names a team chose. The proofs stop at
+  the `PlanError` or the `Discrepancy`.
 - That the hashes match other programs' (OpenSSL and Python), on a few known values. The proofs take
   Stet's `siphash` and `sha256` as given, and rely on the claims of its libraries.
 - That each plot is about equally likely to be chosen, over 1,000 keys.

@@ -19,13 +19,18 @@ pub type PlanError =
 // A stratum with fewer plots than its quota.
 pub data Shortfall { quota: Quota, available: Size }
 
+// An audit shows this to a reviewer too, so it's a LogLine, which escapes the team's names.
 pub PlanError is Shown {
-  fn text(self) -> Text {
+  fn text(self) -> LogLine {
     match self {
-      :repeated_stratum(name) => "stratum \"{name}\" has more than one quota"
-      :repeated_plot(id) => "plot \"{id}\" is listed more than once"
-      :no_quota(plot) => "plot \"{plot.id}\" is in stratum \"{plot.stratum}\", which has no quota"
-      :quota_too_large(Shortfall { quota, available }) => "stratum \"{quota.stratum}\" has a quota of {quota.count}, but only {available.with_noun("plot", "plots")}"
+      :repeated_stratum(name) => "stratum {name} has more than one quota"
+      :repeated_plot(id) => "plot {id} is listed more than once"
+      :no_quota(plot) => "plot {plot.id} is in stratum {plot.stratum}, which has no quota"
+      :quota_too_large(Shortfall { quota, available }) => {
+        // `with_noun` would give two words, which a LogLine puts in quotes.
+        noun = if available == 1 { "plot" } else { "plots" }
+        "stratum {quota.stratum} has a quota of {quota.count}, but only {available} {noun}"
+      }
     }
   }
 }

@@ -22,21 +22,21 @@ test "plots are grouped in the order of the quotas" {
 
 test "a quota larger than its stratum is rejected" {
   expect rejection(plots, [("wetland", 2), ("slope", 2)])
-    == `stratum "slope" has a quota of 2, but only 1 plot`
-  expect rejection([], [("meadow", 1)]) == `stratum "meadow" has a quota of 1, but only 0 plots`
+    == "stratum slope has a quota of 2, but only 1 plot"
+  expect rejection([], [("meadow", 1)]) == "stratum meadow has a quota of 1, but only 0 plots"
   expect rejection([], [("meadow", 1 << 56)]).ends_with("but only 0 plots")
 }
 
 test "a plot that's listed twice is rejected, in its own stratum or another" {
   listed = plots + [Plot { id: "W1", stratum: each("wetland", "slope") }]
-  expect rejection(listed, [("wetland", 0), ("slope", 0)]) == `plot "W1" is listed more than once`
+  expect rejection(listed, [("wetland", 0), ("slope", 0)]) == "plot W1 is listed more than once"
 }
 
 test "a stratum needs exactly one quota" {
   expect rejection(plots, [("wetland", 1), ("Slope", 0)])
-    == `plot "S1" is in stratum "slope", which has no quota`
+    == "plot S1 is in stratum slope, which has no quota"
   expect rejection(plots, [("wetland", 1), ("slope", 1), ("wetland", 1)])
-    == `stratum "wetland" has more than one quota`
+    == "stratum wetland has more than one quota"
 }
 
 test "a rejection's text names any plot or stratum, and is safe to print" (start: Text) {

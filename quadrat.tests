@@ -182,12 +182,12 @@ test verdict {
   known_key, 2, ["marais-é", "W1"] => "confirmed"
   known_key, 0, []                 => "confirmed"
   known_key, 2, ["W1", ""]         => `plot "" was reported, but the key doesn't select it`
-  known_key, 1, ["W1", "W9"]       => `plot "W9" was reported, but the key doesn't select it`
-  known_key, 1, ["w1"]             => `plot "w1" was reported, but the key doesn't select it`
+  known_key, 1, ["W1", "W9"]       => "plot W9 was reported, but the key doesn't select it"
+  known_key, 1, ["w1"]             => "plot w1 was reported, but the key doesn't select it"
   known_key, 1, ["W1 "]            => `plot "W1 " was reported, but the key doesn't select it`
-  known_key, 2, ["W1", "W1"]       => `plot "W1" was reported more than once`
+  known_key, 2, ["W1", "W1"]       => "plot W1 was reported more than once"
   known_key, 2, ["W1"]             => `plot "marais-é" is selected, but wasn't reported`
-  known_key, 4, []                 => `stratum "wetland" has a quota of 4, but only 3 plots`
+  known_key, 4, []                 => "stratum wetland has a quota of 4, but only 3 plots"
 }
 
 // Sent to a terminal as it is, this erases the line, writes "confirmed" and hides the rest.

@@ -5,13 +5,15 @@ import ./plan { Plot }
 // Why an audit failed. The last three hold a plot's identifier.
 pub type Discrepancy = wrong_key | reported_twice(Text) | not_selected(Text) | not_reported(Text)
 
+// The team under audit chose these identifiers. A LogLine escapes them, so that one can't rewrite
+// the verdict on a reviewer's screen.
 pub Discrepancy is Shown {
-  fn text(self) -> Text {
+  fn text(self) -> LogLine {
     match self {
       :wrong_key => "the revealed key isn't the one that was committed to"
-      :reported_twice(id) => "plot \"{id}\" was reported more than once"
-      :not_selected(id) => "plot \"{id}\" was reported, but the key doesn't select it"
-      :not_reported(id) => "plot \"{id}\" is selected, but wasn't reported"
+      :reported_twice(id) => "plot {id} was reported more than once"
+      :not_selected(id) => "plot {id} was reported, but the key doesn't select it"
+      :not_reported(id) => "plot {id} is selected, but wasn't reported"
     }
   }
 }

@@ -31,7 +31,7 @@ fn run_season(key: SurveyKey) {
   Console.print("Before the season, the team publishes {commitment}")
 
   chosen = quadrat.select(key, plots, quotas)
-  for plot in chosen { Console.print("  visit {plot.id} ({plot.stratum})") }
+  for plot in chosen { Console.line("  visit {plot.id} ({plot.stratum})") }
 
   revealed = key.reveal_hex()
   Console.print("After the survey, it reveals {revealed}")

@@ -14,7 +14,7 @@ test "a season under a known key" {
     "  visit W1 (wetland)",
     "After the survey, it reveals 000102030405060708090a0b0c0d0e0f",
     "An honest report: confirmed",
-    `One that skips a plot: plot "M3" is selected, but wasn't reported`,
+    "One that skips a plot: plot M3 is selected, but wasn't reported",
   ]
 }
 
