@@ -1,5 +1,8 @@
 // The rules that compare two calls. Nothing here is compiled.
 
+// The same line in quadrat.stet doesn't reach this file, which nothing imports.
+must be proved
+
 import sha256
 import ./keys { Commitment, SurveyKey }
 import ./plan { Plot, Quota }
