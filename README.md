@@ -56,7 +56,7 @@ has only the published text. Choosing 10,000 of a million plots takes about 70 m
 
 ## What's proved
 For every key, plot list and set of quotas, as long as the call doesn't run out of room:
-- `check_plan`, `select` and `audit` always end, and never panic.
+- Every call in the package ends, and none panics. That includes reading hex and wording an error.
 - A plan is accepted exactly when it has none of the faults listed for `check_plan`. So a quota
   larger than its stratum is rejected, and no plots are returned.
 - A rejected plan really has the fault that its `PlanError` gives, in the plot or the stratum that

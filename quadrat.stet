@@ -4,7 +4,8 @@
 pub module
 
 must be proved
-must only panic explicitly
+must not panic
+must terminate
 
 import sha256
 import siphash
