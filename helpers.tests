@@ -21,14 +21,14 @@ pub const tricks: List<Text> = [
 pub fn expect_names(message: Str, before: Str, name: Str, after: Str) {
   expect not message.char_list().any(c => c.is_unsafe_to_print())
   expect message.starts_with(before) and message.ends_with(after)
-  expected = if name.size > 1000 { "{name.first_bytes(1000)}..." } else { "{name}" }
+  expected = if name.size > 1000 { concat([name.bytes[..1000], "..."]) } else { copy name.bytes }
   expect read_name(message[before.size..message.size - after.size]) == expected
 }
 
 // Reads a bare word, or a quotation in which `\xhh` stands for a byte.
-fn read_name(shown: Str) -> Text? {
+fn read_name(shown: Str) -> List<u8>? {
   if not shown.has('"') {
-    return if shown.words().list() == [shown] { shown } else { none }
+    return if shown.words().list() == [shown] { copy shown.bytes } else { none }
   }
 
   ["", quoted, ""] = shown.split('"').list() else return none
@@ -39,5 +39,5 @@ fn read_name(shown: Str) -> Text? {
     name.extend(part[2..])
   }
 
-  name.into_text()
+  name
 }

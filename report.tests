@@ -18,3 +18,7 @@ test "a discrepancy's text names any plot, and is safe to print" (start: Text) {
 test "a long identifier can't push the rest of the text off the screen" {
   expect_discrepancies_name(each("x", " ", "é").repeat(each(500, 1000, 1001, 70_000)))
 }
+
+test "a character that the cut splits is still safe to print" {
+  expect_discrepancies_name("a".repeat(each(997..1000)) + each("é", "\u{2028}", "\u{1f600}"))
+}
