@@ -3,11 +3,17 @@
 ## Open questions
 - **Who picks the key?** A commitment stops a team from changing its key later. It doesn't stop a
   team from trying many keys in private, and committing to the one that selects convenient plots.
-  No audit can see that. SPEC.md doesn't say where the key comes from, so the package accepts any
-  key. The cure is to have someone independent draw it once the plot list is final.
+  To get the very 5 plots that it wants out of 30 takes about 140,000 tries, and no audit can see
+  that. SPEC.md doesn't say where the key comes from, so the package accepts any key. The cure is to
+  have someone independent draw it once the plots, their strata and the quotas are published.
 - **Should the commitment cover the plot list and the quotas?** SPEC.md commits only to the key, and
   publishes the rest, so that's what the package does. A reviewer has to use the list and the quotas
   that were published before the season, since renaming a plot changes its rank.
+- **Should names that only look alike be refused?** SPEC.md doesn't limit identifiers, so "W1" and
+  "W1 " are two plots. A team could list a convenient plot twice that way, or, if it knows the key,
+  pad an identifier with spaces until it ranks lowest. Neither shows in a printed list. Refusing
+  outer spaces and invisible characters would stop that, but not an ordinary renaming, and it would
+  reject some lists that are accepted today.
 
 ## Rules that must always hold
 1. Each stratum yields exactly its quota of plots.

@@ -4,8 +4,9 @@ a team publishes its plot list, a quota for each stratum and a commitment to a s
 package ranks each plot by a hash of its identifier under that key, and takes the lowest in each
 stratum. After the survey the team reveals the key, and a reviewer reruns the selection.
 
-**Have someone independent draw the key, once the plot list is final.** An audit shows that the key
-wasn't changed. It can't show that the team didn't try many keys before it committed to one.
+**Have someone independent draw the key, once the plots, their strata and the quotas are published.**
+An audit shows that the key wasn't changed. It can't show that the team didn't try many keys before
+it committed to one, or adjust its plan to suit a key that it already knew.
 
 ## Using it
 Add it with `stet add PATH/TO/THIS/FOLDER survey/quadrat`.
@@ -23,7 +24,8 @@ fn main() {
 
   quotas = [Quota { stratum: "wetland", count: 1 }, Quota { stratum: "slope", count: 1 }]
 
-  // Before the season: publish the commitment, and keep `key.reveal_hex()` somewhere safe.
+  // Before the season, once the plan is published, someone independent draws the key. Publish the
+  // commitment, and keep `key.reveal_hex()` somewhere safe.
   key = SurveyKey.from_bytes(Random.bytes(16)) else panic("a key is 16 bytes")
   commitment = key.commitment()
   Console.print("commitment {commitment}")
@@ -40,7 +42,7 @@ fn main() {
 | Call | What it does |
 |-|-|
 | `check_plan(plots, quotas)` | Checks a plan before it's published, with no key. It fails with a `PlanError` if a quota is larger than its stratum, a plot is listed twice, or a stratum has no quota or several. |
-| `select(key, plots, quotas)` | Makes the same check, and returns the chosen plots by stratum name and then from the lowest rank up. |
+| `select(key, plots, quotas)` | Rejects the same plans, and returns the chosen plots by stratum name and then from the lowest rank up. |
 | `audit(key, commitment, plots, quotas, reported)` | Confirms the key and the reported identifiers, in any order. It fails with the first `Discrepancy` that it finds, or a `PlanError`. |
 | `rank(key, id)` | Returns one plot's rank. |
 | `SurveyKey.from_hex(text)`, `Commitment.from_hex(text)` | Read what a team published, or return none. |
