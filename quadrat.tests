@@ -231,3 +231,25 @@ test "another key is refused, even if it selects the same plots" {
   expect verdict(other, 3, ["", "marais-é", "W1"])
     == "the revealed key isn't the one that was committed to"
 }
+
+fn wetland_plan(ids: [Str], count: Size) -> Plan {
+  plots = ids.map(id => Plot { id, stratum: "wetland" })
+  Plan { plots, quotas: [Quota { stratum: "wetland", count }] }
+}
+
+fn expect_refused(plan: Plan, reported: [Text]) {
+  Plan { plots, quotas } = plan
+  expect check_plan(plots, quotas) fails _
+  expect select(known_key, plots, quotas) fails _
+  expect audit(known_key, known_key.commitment(), plots, quotas, reported) fails PlanError(_)
+}
+
+test "a stray space can't get a plot chosen twice" {
+  expect_refused(wetland_plan(["W1", "W1 ", "W2"], 3), ["W1", "W1 ", "W2"])
+}
+
+test "a byte order mark can't make a plan select other plots than its printed list does" {
+  Plan { plots, quotas } = wetland_plan(["W1", "W2", "W3", "W4"], 2)
+  expect select(known_key, plots, quotas).map(plot => plot.id) == ["W2", "W1"]
+  expect_refused(wetland_plan(["\u{feff}W1", "W2", "W3", "W4"], 2), ["W2", "W4"])
+}
