@@ -1,4 +1,5 @@
 import codec
+import unicode
 
 // Each of these could rewrite a reviewer's screen, or pass for the message's own words.
 pub const tricks: List<Text> = [
@@ -41,3 +42,21 @@ fn read_name(shown: Str) -> List<u8>? {
 
   name
 }
+
+// What someone would type in after reading `name` in a printed list. This goes by Unicode's tables,
+// and uses none of the package's code.
+pub fn retyped(name: Str) -> Text {
+  var seen = ""
+  for c in name.chars {
+    if c.is_space() or c == '\u{2800}' {
+      seen.push(' ')
+    } else if unicode.category(c) != :control and not unicode.is_default_ignorable(c) {
+      seen.push_char(c)
+    }
+  }
+
+  seen.words().list().join(" ")
+}
+
+// Whether a reader of a printed list would see that `name` is there, and get it exactly right.
+pub fn survives_printing(name: Str) -> Bool { not name.is_empty() and retyped(name) == name }

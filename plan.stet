@@ -2,6 +2,7 @@
 
 import siphash
 import sorted/numbers
+import ./names
 
 // Identifiers and names are compared byte for byte.
 pub data Plot { id: Text, stratum: Text }
@@ -37,7 +38,8 @@ pub PlanError is Shown {
 
 // Whether a selection can be made from this list with these quotas.
 pub spec fn is_valid(plots: [Plot], quotas: [Quota]) -> Bool {
-  plots.all_distinct(plot => plot.id)
+  has_good_names(plots, quotas)
+    and plots.all_distinct(plot => plot.id)
     and quotas.all_distinct(quota => quota.stratum)
     and (every plot in plots {
       any quota in quotas { quota.stratum == plot.stratum }
@@ -45,6 +47,12 @@ pub spec fn is_valid(plots: [Plot], quotas: [Quota]) -> Bool {
     and every quota in quotas {
       quota.count <= plots.count(plot => plot.stratum == quota.stratum)
     }
+}
+
+// Whether every identifier and every stratum's name, on a plot or on a quota, is good.
+pub spec fn has_good_names(plots: [Plot], quotas: [Quota]) -> Bool {
+  (every plot in plots { names.is_good(plot.id) and names.is_good(plot.stratum) })
+    and every quota in quotas { names.is_good(quota.stratum) }
 }
 
 // Whether the plan really has this fault, in the plot or the stratum that it names.

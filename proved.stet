@@ -5,6 +5,7 @@ must be proved
 
 import sha256
 import ./keys { Commitment, SurveyKey }
+import ./names
 import ./plan { Plot, Quota }
 import ./quadrat { rank, select }
 import ./rules
@@ -44,6 +45,15 @@ pub proof fn rank_confirms_selection(
       and not chosen.has(left) {
     rank(key, taken.id) < rank(key, left.id)
       or (rank(key, taken.id) == rank(key, left.id) and taken.id < left.id)
+  }
+}
+
+// Nobody visits one plot twice because it was listed again with whitespace around its identifier.
+pub proof fn padding_hides_no_repeat(key: SurveyKey, plots: [Plot], quotas: [Quota]) {
+  claim if select(key, plots, quotas) returns chosen { chosen.all_distinct(plot => plot.id.trim()) }
+
+  if select(key, plots, quotas) returns chosen {
+    prove every plot in chosen { plot.id.trim() == plot.id } by { good_name_is_trimmed(plot.id) }
   }
 }
 
@@ -97,5 +107,17 @@ proof fn chosen_by_both(
     prove in_a.size == in_b.size
     prove every each in in_b { in_a.has(each) }
     pigeonhole(in_b, each => each, in_a)
+  }
+}
+
+proof fn good_name_is_trimmed(name: Str) {
+  require names.is_good(name)
+  claim name.trim() == name
+
+  chars = name.char_list()
+  prove if name[0] < 128 { Int(chars[0]) == name[0] }
+  last = name.size - 1
+  prove if name[last] < 128 { Int(chars[chars.size - 1]) == name[last] } by {
+    utf8_chars_cut(name, last)
   }
 }

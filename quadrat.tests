@@ -1,4 +1,5 @@
 import siphash
+import ./helpers { survives_printing }
 
 const strata: List<Text> = ["wetland", "slope", "meadow"]
 
@@ -252,4 +253,33 @@ test "a byte order mark can't make a plan select other plots than its printed li
   Plan { plots, quotas } = wetland_plan(["W1", "W2", "W3", "W4"], 2)
   expect select(known_key, plots, quotas).map(plot => plot.id) == ["W2", "W1"]
   expect_refused(wetland_plan(["\u{feff}W1", "W2", "W3", "W4"], 2), ["W2", "W4"])
+}
+
+// With so few pieces, spaces often meet each other and the ends of the name.
+type NamePiece = letter | space | other(Char)
+
+fn name_of(pieces: [NamePiece]) -> Text {
+  var name = ""
+  for piece in pieces {
+    name.push_char(match piece {
+      :letter => 'x'
+      :space => ' '
+      :other(c) => c
+    })
+  }
+
+  name
+}
+
+test "a plan is accepted just when its printed list can be typed back in" (
+  pieces: List<NamePiece>,
+) {
+  name = name_of(pieces)
+  (id, stratum) = each((name, "fen"), ("F1", name))
+  quotas = [Quota { stratum, count: each(0, 1) }]
+  if survives_printing(name) {
+    expect check_plan([Plot { id, stratum }], quotas) succeeds
+  } else {
+    expect_refused(Plan { plots: [Plot { id, stratum }], quotas }, [id])
+  }
 }
