@@ -1,5 +1,8 @@
 // The rule for a plot's identifier and a stratum's name: a printed list has to show all of it.
 
+// Why a name is bad.
+pub type NameFlaw = empty | stray_space | hidden_character(Char)
+
 // Whether `c` is a control, a blank other than the space, or an invisible mark. The list is fixed,
 // and mustn't follow later versions of Unicode, or an old plan could no longer be audited.
 pub table is_hidden(c: Char) -> Bool {
@@ -35,9 +38,48 @@ pub spec fn is_good(name: Str) -> Bool {
   name.size > 0 and not has_stray_space(chars) and every c in chars { not is_hidden(c) }
 }
 
+// Whether the name really is bad for this reason.
+pub spec fn has_flaw(name: Str, flaw: NameFlaw) -> Bool {
+  chars = name.chars.remaining()
+  match flaw {
+    :empty => name.size == 0
+    :stray_space => has_stray_space(chars)
+    :hidden_character(c) => is_hidden(c) and chars.has(c)
+  }
+}
+
 // Whether a space comes first, last, or after another.
 spec fn has_stray_space(chars: [Char]) -> Bool {
   any at, c in chars {
     c == ' ' and (at == 0 or at == chars.size - 1 or chars[at - 1] == ' ')
   }
+}
+
+// Returns a reason why the name is bad, or none if it's good.
+pub fn find_flaw(name: Str) -> NameFlaw? {
+  claim (result is none) == is_good(name)
+  claim if result is some(flaw) { has_flaw(name, flaw) }
+
+  if name.is_empty() { return :empty }
+
+  spec chars = name.chars.remaining()
+  spec var done = 0
+
+  // A space at the start is stray, just as one after another space is.
+  var previous: Char = ' '
+  for c in name.chars {
+    invariant 0 <= done <= chars.size and _rest.chars.remaining() == chars[done..]
+    invariant previous == if done == 0 { ' ' } else { chars[done - 1] }
+    invariant every i in 0..done { not is_hidden(chars[i]) }
+    invariant every i in 0..done {
+      if chars[i] == ' ' { i > 0 and chars[i - 1] != ' ' }
+    }
+
+    if c == ' ' and previous == ' ' { return :stray_space }
+    if is_hidden(c) { return :hidden_character(c) }
+    previous = c
+    spec done += 1
+  }
+
+  if previous == ' ' { :stray_space } else { none }
 }

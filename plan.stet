@@ -2,7 +2,7 @@
 
 import siphash
 import sorted/numbers
-import ./names
+import ./names { NameFlaw }
 
 // Identifiers and names are compared byte for byte.
 pub data Plot { id: Text, stratum: Text }
@@ -12,10 +12,17 @@ pub data Quota { stratum: Text, count: Size }
 
 // Why a plot list and its quotas were rejected.
 pub type PlanError =
+  | bad_name(BadName)
   | repeated_stratum(Text)
   | repeated_plot(Text)
   | no_quota(Plot)
   | quota_too_large(Shortfall)
+
+// A name that a printed list wouldn't show in full, exactly as it was given.
+pub data BadName { kind: NameKind, name: Text, flaw: NameFlaw }
+
+// Whether a name is a plot's identifier, or a stratum's name on a plot or on a quota.
+pub type NameKind = plot | stratum
 
 // A stratum with fewer plots than its quota.
 pub data Shortfall { quota: Quota, available: Size }
@@ -24,6 +31,20 @@ pub data Shortfall { quota: Quota, available: Size }
 pub PlanError is Shown {
   fn text(self) -> LogLine {
     match self {
+      :bad_name(BadName { kind, name, flaw }) => {
+        subject: LogLine = match kind {
+          :plot => "plot {name}"
+          :stratum => "stratum {name}"
+        }
+
+        match flaw {
+          :empty => "{subject} has an empty name"
+          :stray_space => "{subject} has a stray space in its name"
+          :hidden_character(c) => {
+            "{subject} has the hidden character U+{Int(c).hex(4).upper_ascii()} in its name"
+          }
+        }
+      }
       :repeated_stratum(name) => "stratum {name} has more than one quota"
       :repeated_plot(id) => "plot {id} is listed more than once"
       :no_quota(plot) => "plot {plot.id} is in stratum {plot.stratum}, which has no quota"
@@ -58,6 +79,15 @@ pub spec fn has_good_names(plots: [Plot], quotas: [Quota]) -> Bool {
 // Whether the plan really has this fault, in the plot or the stratum that it names.
 pub spec fn has_fault(plots: [Plot], quotas: [Quota], fault: PlanError) -> Bool {
   match fault {
+    :bad_name(BadName { kind, name, flaw }) => {
+      names.has_flaw(name, flaw) and match kind {
+        :plot => any plot in plots { plot.id == name }
+        :stratum => {
+          (any plot in plots { plot.stratum == name })
+            or any quota in quotas { quota.stratum == name }
+        }
+      }
+    }
     :repeated_stratum(name) => quotas.count(quota => quota.stratum == name) > 1
     :repeated_plot(id) => plots.count(plot => plot.id == id) > 1
     :no_quota(plot) => plots.has(plot) and every quota in quotas { quota.stratum != plot.stratum }
@@ -78,11 +108,14 @@ pub spec fn lists_stratum(ids: [Str], plots: [Plot], stratum: Str) -> Bool {
 pub fn ids_by_stratum(plots: [Plot], quotas: [Quota]) -> List<List<Str>> fails PlanError {
   claim succeeds == is_valid(plots, quotas)
   claim if fails fault { has_fault(plots, quotas, fault) }
+  claim (fails :bad_name(_)) == not has_good_names(plots, quotas)
   claim if succeeds {
     result.size == quotas.size
       and every at, quota in quotas { lists_stratum(result[at], plots, quota.stratum) }
   }
 
+  // This comes first, since a bad name is often the cause of the other faults.
+  check_names(plots, quotas)
   positions = stratum_positions(quotas)
   if repeated_id(plots) is some(id) { fail :repeated_plot(id) }
 
@@ -101,6 +134,22 @@ pub fn ids_by_stratum(plots: [Plot], quotas: [Quota]) -> List<List<Str>> fails P
   }
 
   groups
+}
+
+fn check_names(plots: [Plot], quotas: [Quota]) fails PlanError {
+  claim succeeds == has_good_names(plots, quotas)
+  claim if fails fault { fault is :bad_name(_) and has_fault(plots, quotas, fault) }
+
+  for plot in plots {
+    check_name(:plot, plot.id)
+    check_name(:stratum, plot.stratum)
+  }
+
+  for quota in quotas { check_name(:stratum, quota.stratum) }
+}
+
+fn check_name(kind: NameKind, name: Str) fails PlanError {
+  if names.find_flaw(name) is some(flaw) { fail :bad_name(BadName { kind, name, flaw }) }
 }
 
 // Maps each stratum's name to the position of its quota.

@@ -39,11 +39,43 @@ test "a stratum needs exactly one quota" {
     == "stratum wetland has more than one quota"
 }
 
+fn name_rejection(id: Str, stratum: Str) -> Text {
+  rejection([Plot { id, stratum }], [(stratum, 1)])
+}
+
+test name_rejection {
+  "", "fen"           => `plot "" has an empty name`
+  "F1", ""            => `stratum "" has an empty name`
+  "F1 ", "fen"        => `plot "F1 " has a stray space in its name`
+  "F1", "wet  fen"    => `stratum "wet  fen" has a stray space in its name`
+  "F1", "fen\t"       => `stratum "fen\x09" has the hidden character U+0009 in its name`
+  "F\u{200b}1", "fen" => "plot \"F\u{200b}1\" has the hidden character U+200B in its name"
+  "F\u{e0fff}", "fen" => "plot \"F\u{e0fff}\" has the hidden character U+E0FFF in its name"
+}
+
+test "a long name is cut, but the reason isn't" {
+  id = "x".repeat(70_000) + "\u{ad}"
+  expect_names(
+    name_rejection(id, "fen"),
+    "plot ",
+    id,
+    " has the hidden character U+00AD in its name",
+  )
+}
+
 test "a rejection's text names any plot or stratum, and is safe to print" (start: Text) {
   for trick in tricks {
     name = start + trick
     expect_names("{PlanError.repeated_stratum(name)}", "stratum ", name, " has more than one quota")
     expect_names("{PlanError.repeated_plot(name)}", "plot ", name, " is listed more than once")
+
+    for kind in NameKind.all {
+      spaced = PlanError.bad_name(BadName { kind, name, flaw: :stray_space })
+      expect_names("{spaced}", "{kind} ", name, " has a stray space in its name")
+
+      marked = PlanError.bad_name(BadName { kind, name, flaw: :hidden_character('\u{1b}') })
+      expect_names("{marked}", "{kind} ", name, " has the hidden character U+001B in its name")
+    }
 
     odd_id = PlanError.no_quota(Plot { id: name, stratum: "dry slope" })
     expect_names("{odd_id}", "plot ", name, ` is in stratum "dry slope", which has no quota`)

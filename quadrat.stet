@@ -10,6 +10,7 @@ must terminate
 import sha256
 import siphash
 import ./keys
+import ./names
 import ./plan
 import ./ranking
 import ./report
@@ -20,6 +21,9 @@ pub type Commitment = keys.Commitment
 pub type Plot = plan.Plot
 pub type Quota = plan.Quota
 pub type PlanError = plan.PlanError
+pub type BadName = plan.BadName
+pub type NameKind = plan.NameKind
+pub type NameFlaw = names.NameFlaw
 pub type Shortfall = plan.Shortfall
 pub type Discrepancy = report.Discrepancy
 
@@ -29,6 +33,7 @@ pub fn check_plan(plots: [Plot], quotas: [Quota]) fails PlanError {
   claim terminates
   claim succeeds == plan.is_valid(plots, quotas)
   claim if fails fault { plan.has_fault(plots, quotas, fault) }
+  claim (fails :bad_name(_)) == not plan.has_good_names(plots, quotas)
 
   _ = plan.ids_by_stratum(plots, quotas)
 }
@@ -47,6 +52,7 @@ pub fn select(key: SurveyKey, plots: [Plot], quotas: [Quota]) -> List<Plot> fail
   claim terminates
   claim succeeds == plan.is_valid(plots, quotas)
   claim if fails fault { plan.has_fault(plots, quotas, fault) }
+  claim (fails :bad_name(_)) == not plan.has_good_names(plots, quotas)
   claim if succeeds { rules.meets_quotas(result, quotas) }
   claim if succeeds { rules.is_drawn_from(result, plots) }
   claim if succeeds { rules.skips_none(key, result, plots) }
@@ -105,6 +111,10 @@ pub fn audit(
   claim if is_committed_key and fails Discrepancy(fault) {
     select(key, plots, quotas) returns chosen and report.has_fault(reported, chosen, fault)
   }
+
+  // Only a wrong key comes before a bad name.
+  claim (fails PlanError(:bad_name(_)))
+    == (is_committed_key and not plan.has_good_names(plots, quotas))
 
   if key.commitment() != commitment { fail Discrepancy.wrong_key }
   report.compare(reported, select(key, plots, quotas))

@@ -1,5 +1,5 @@
 import siphash
-import ./helpers { survives_printing }
+import ./helpers { retyped, survives_printing }
 
 const strata: List<Text> = ["wetland", "slope", "meadow"]
 
@@ -72,11 +72,11 @@ const sound_plan = Plan {
   ],
 }
 
-fn expect_rejected(plan: Plan, fault: PlanError) {
+fn expect_rejected(plan: Plan, fault: PlanError, reported: [Text] = []) {
   Plan { plots, quotas } = plan
   expect check_plan(plots, quotas) fails found and found == fault
   expect select(known_key, plots, quotas) fails found and found == fault
-  expect audit(known_key, known_key.commitment(), plots, quotas, []) fails PlanError(found)
+  expect audit(known_key, known_key.commitment(), plots, quotas, reported) fails PlanError(found)
     and found == fault
 }
 
@@ -94,7 +94,7 @@ test "a rejection names the stratum that has two quotas" {
 
 test "a rejection names the plot whose stratum has no quota" {
   var faulty = sound_plan
-  stray = Plot { id: "R1", stratum: each("ridge", "Slope", "slope ") }
+  stray = Plot { id: "R1", stratum: each("ridge", "Slope", "slo pe") }
   faulty.plots.insert(each(1..4), stray)
   expect_rejected(faulty, :no_quota(stray))
 }
@@ -125,9 +125,9 @@ test "an honest survey passes its audit" (key: SurveyKey, numbers: List<u8>, sha
   expect audit(key, key.commitment(), plots, quotas, reported) succeeds
 }
 
-// OpenSSL's SipHash puts these in the order "W1", "marais-é", "" under this key.
+// OpenSSL's SipHash puts these in the order "W1", "marais-é", "w1" under this key.
 const known_key = keys.SurveyKey { bytes: [0, 1, 2, 3, 4, 5, 6, 7, 8, 9, 10, 11, 12, 13, 14, 15] }
-const wetland: List<Plot> = ["", "marais-é", "W1"].map(id => Plot { id, stratum: "wetland" })
+const wetland: List<Plot> = ["w1", "marais-é", "W1"].map(id => Plot { id, stratum: "wetland" })
 
 // These are from OpenSSL. Nothing in an identifier is trimmed, folded, normalized or cut off.
 test rank {
@@ -146,13 +146,11 @@ test rank {
 
 // These would be one plot or one stratum if they were tidied up, or cut short.
 const lookalikes: List<Text> = [
-  "",
-  " ",
   "W1",
   "w1",
-  " W1",
-  "W1 ",
-  "W1\u{0}",
+  "W 1",
+  "A1",
+  "\u{410}1",
   "marais-é",
   "marais-e\u{301}",
   "x".repeat(300) + "1",
@@ -160,7 +158,8 @@ const lookalikes: List<Text> = [
 ]
 
 test "sorting by the public rank gives the selection" (key: SurveyKey, others: Set<Text>) {
-  ids = others.union(Set.of(lookalikes)).keys()
+  good = others.map(id => retyped(id)).filter(id => not id.is_empty())
+  ids = Set.of(good + lookalikes).keys()
   plots = ids.map(id => Plot { id, stratum: "meadow" })
   by_rank = plots.sorted_by(plot => (rank(key, plot.id), plot.id[..]))
   count = each(1, 5, plots.size)
@@ -229,7 +228,7 @@ test "a wrong key is reported before anything else" {
 test "another key is refused, even if it selects the same plots" {
   var other = known_key
   other.bytes[each(0..16)] ^= 1
-  expect verdict(other, 3, ["", "marais-é", "W1"])
+  expect verdict(other, 3, ["w1", "marais-é", "W1"])
     == "the revealed key isn't the one that was committed to"
 }
 
@@ -238,21 +237,23 @@ fn wetland_plan(ids: [Str], count: Size) -> Plan {
   Plan { plots, quotas: [Quota { stratum: "wetland", count }] }
 }
 
-fn expect_refused(plan: Plan, reported: [Text]) {
-  Plan { plots, quotas } = plan
-  expect check_plan(plots, quotas) fails _
-  expect select(known_key, plots, quotas) fails _
-  expect audit(known_key, known_key.commitment(), plots, quotas, reported) fails PlanError(_)
+fn bad_plot(name: Str, flaw: NameFlaw) -> PlanError {
+  :bad_name(BadName { kind: :plot, name, flaw })
 }
 
 test "a stray space can't get a plot chosen twice" {
-  expect_refused(wetland_plan(["W1", "W1 ", "W2"], 3), ["W1", "W1 ", "W2"])
+  plan = wetland_plan(["W1", "W1 ", "W2"], 3)
+  expect_rejected(plan, bad_plot("W1 ", :stray_space), reported: ["W1", "W1 ", "W2"])
 }
 
 test "a byte order mark can't make a plan select other plots than its printed list does" {
   Plan { plots, quotas } = wetland_plan(["W1", "W2", "W3", "W4"], 2)
   expect select(known_key, plots, quotas).map(plot => plot.id) == ["W2", "W1"]
-  expect_refused(wetland_plan(["\u{feff}W1", "W2", "W3", "W4"], 2), ["W2", "W4"])
+
+  marked = wetland_plan(["\u{feff}W1", "W2", "W3", "W4"], 2)
+  fault = bad_plot("\u{feff}W1", :hidden_character('\u{feff}'))
+  expect_rejected(marked, fault, reported: ["W2", "W4"])
+  expect "{fault}".contains("U+FEFF")
 }
 
 // With so few pieces, spaces often meet each other and the ends of the name.
@@ -275,11 +276,14 @@ test "a plan is accepted just when its printed list can be typed back in" (
   pieces: List<NamePiece>,
 ) {
   name = name_of(pieces)
-  (id, stratum) = each((name, "fen"), ("F1", name))
-  quotas = [Quota { stratum, count: each(0, 1) }]
-  if survives_printing(name) {
-    expect check_plan([Plot { id, stratum }], quotas) succeeds
-  } else {
-    expect_refused(Plan { plots: [Plot { id, stratum }], quotas }, [id])
+  (kind, id, stratum) = each((NameKind.plot, name, "fen"), (NameKind.stratum, "F1", name))
+  plan = Plan { plots: [Plot { id, stratum }], quotas: [Quota { stratum, count: each(0, 1) }] }
+  check_plan(plan.plots, plan.quotas) catch fault {
+    expect not survives_printing(name)
+    expect fault is :bad_name(bad) and bad.kind == kind and bad.name == name
+    expect_rejected(plan, fault, reported: [id])
+    return
   }
+
+  expect survives_printing(name)
 }
