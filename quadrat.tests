@@ -256,6 +256,74 @@ test "a byte order mark can't make a plan select other plots than its printed li
   expect "{fault}".contains("U+FEFF")
 }
 
+fn bad_stratum(name: Str, flaw: NameFlaw) -> PlanError {
+  :bad_name(BadName { kind: :stratum, name, flaw })
+}
+
+test "a stratum's bad name is blamed, whether its quota is 0 or missing" {
+  plots = [Plot { id: "S1", stratum: "slope" }, Plot { id: "S2", stratum: "slope " }]
+  quotas = [Quota { stratum: "slope", count: 1 }, Quota { stratum: "slope ", count: 0 }]
+  expect_rejected(Plan { plots, quotas: quotas[..each(2, 1)] }, bad_stratum("slope ", :stray_space))
+}
+
+test "a bad name is blamed on a quota that has no plots" {
+  plots = [Plot { id: "S1", stratum: "slope" }]
+  quotas = [Quota { stratum: "slope", count: 1 }, Quota { stratum: "fen\t", count: 0 }]
+  fault = bad_stratum("fen\t", :hidden_character('\t'))
+  expect_rejected(Plan { plots, quotas }, fault)
+  expect "{fault}".contains("U+0009")
+}
+
+test "an identifier that's empty, or has a stray space or a hidden character, is refused" {
+  (id, flaw) = each(
+    ("", NameFlaw.empty),
+    (" ", NameFlaw.stray_space),
+    (" W1", NameFlaw.stray_space),
+    ("W  1", NameFlaw.stray_space),
+    ("W1\r", NameFlaw.hidden_character('\r')),
+    ("W1\u{0}", NameFlaw.hidden_character('\u{0}')),
+    ("W\u{a0}1", NameFlaw.hidden_character('\u{a0}')),
+    ("W1\u{200f}", NameFlaw.hidden_character('\u{200f}')),
+    ("W1\u{e0fff}", NameFlaw.hidden_character('\u{e0fff}')),
+  )
+
+  expect_rejected(wetland_plan([id], 1), bad_plot(id, flaw), reported: [id])
+}
+
+test "an inner space, or a character just outside the list, is accepted" {
+  id = each("W 1", "W\u{a1}1", "W\u{2010}1", "W\u{3001}1", "W1\u{e1000}")
+  Plan { plots, quotas } = wetland_plan([id], 1)
+  expect check_plan(plots, quotas) succeeds
+  expect select(known_key, plots, quotas) == plots
+  expect audit(known_key, known_key.commitment(), plots, quotas, [id]) succeeds
+}
+
+test "good names in any script are selected as they were given" {
+  plots = ["A 1", "a 1", "\u{e9}2", "沼3"].map(id => Plot { id, stratum: "wet meadow" })
+  chosen = select(known_key, plots, [Quota { stratum: "wet meadow", count: 3 }])
+  expect chosen.map(plot => plot.id) == ["沼3", "a 1", "A 1"]
+}
+
+test "a bad name comes before a plan's other faults, but after a wrong key" {
+  var ids: List<Str> = ["W1", "W1"]
+  ids.insert(each(0..3), "W2 ")
+  plan = wetland_plan(ids, 9)
+  expect_rejected(plan, bad_plot("W2 ", :stray_space))
+
+  zeros = keys.SurveyKey { bytes: [0; 16] }
+  expect audit(zeros, known_key.commitment(), plan.plots, plan.quotas, []) fails Discrepancy(
+    :wrong_key
+  )
+}
+
+test "the rule on names doesn't apply to a report, or to `rank`" {
+  Plan { plots, quotas } = wetland_plan(["W1", "W2", "W3", "W4"], 2)
+  expect audit(known_key, known_key.commitment(), plots, quotas, [
+    "W2", "W1", "W1 ",
+  ]) fails Discrepancy(found) and found == :not_selected("W1 ")
+  expect rank(known_key, "W1 ") == 13591807372394876973
+}
+
 // With so few pieces, spaces often meet each other and the ends of the name.
 type NamePiece = letter | space | other(Char)
 
