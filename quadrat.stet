@@ -75,7 +75,14 @@ pub fn select(key: SurveyKey, plots: [Plot], quotas: [Quota]) -> List<Plot> fail
     // The strata come in order of name, so appending one keeps the order.
     invariant rules.is_in_order(key, chosen)
 
-    chosen.append(select_in_stratum(key, groups[at], quota, proof_only(plots)))
+    picks = select_in_stratum(key, groups[at], quota, proof_only(plots))
+
+    // Each stratum is filled just once. Without these steps, proving the quotas takes a long
+    // search.
+    prove chosen.count(plot => plot.stratum == quota.stratum) == 0
+    prove every done in by_name[..at] { picks.count(plot => plot.stratum == done.stratum) == 0 }
+
+    chosen.append(picks)
   }
 
   chosen
