@@ -115,7 +115,6 @@ proof fn good_name_is_trimmed(name: Str) {
   claim name.trim() == name
 
   chars = name.char_list()
-  prove if name[0] < 128 { Int(chars[0]) == name[0] }
   last = name.size - 1
   prove if name[last] < 128 { Int(chars[chars.size - 1]) == name[last] } by {
     utf8_chars_cut(name, last)
