@@ -7,8 +7,8 @@ import ./names { NameFlaw }
 // Identifiers and names are compared byte for byte.
 pub data Plot { id: Text, stratum: Text }
 
-// How many plots to choose from a stratum.
-pub data Quota { stratum: Text, count: Size }
+// How many plots to choose from a stratum, and how many more may stand in for any that are dropped.
+pub data Quota { stratum: Text, count: Size, reserves: Size = 0 }
 
 // Why a plot list and its quotas were rejected.
 pub type PlanError =
@@ -17,6 +17,7 @@ pub type PlanError =
   | repeated_plot(Text)
   | no_quota(Plot)
   | quota_too_large(Shortfall)
+  | too_many_reserves(Shortfall)
 
 // A name that a printed list wouldn't show in full, exactly as it was given.
 pub data BadName { kind: NameKind, name: Text, flaw: NameFlaw }
@@ -24,7 +25,7 @@ pub data BadName { kind: NameKind, name: Text, flaw: NameFlaw }
 // Whether a name is a plot's identifier, or a stratum's name on a plot or on a quota.
 pub type NameKind = plot | stratum
 
-// A stratum with fewer plots than its quota.
+// A stratum with fewer plots than its quota, or than its quota and its reserves together.
 pub data Shortfall { quota: Quota, available: Size }
 
 // An audit shows this to a reviewer too, so it's a LogLine, which escapes the team's names.
@@ -49,12 +50,19 @@ pub PlanError is Shown {
       :repeated_plot(id) => "plot {id} is listed more than once"
       :no_quota(plot) => "plot {plot.id} is in stratum {plot.stratum}, which has no quota"
       :quota_too_large(Shortfall { quota, available }) => {
-        // `with_noun` would give two words, which a LogLine puts in quotes.
-        noun = if available == 1 { "plot" } else { "plots" }
-        "stratum {quota.stratum} has a quota of {quota.count}, but only {available} {noun}"
+        "stratum {quota.stratum} has a quota of {quota.count}, but only {counted(available, "plot")}"
+      }
+      :too_many_reserves(Shortfall { quota, available }) => {
+        wanted: LogLine = "a quota of {quota.count} and {counted(quota.reserves, "reserve")}"
+        "stratum {quota.stratum} has {wanted}, but only {counted(available, "plot")}"
       }
     }
   }
+}
+
+// Stands in for `with_noun`, whose two words a LogLine would put in quotes.
+pub fn counted(count: Size, noun: Str) -> LogLine {
+  if count == 1 { "1 {noun}" } else { "{count} {noun}s" }
 }
 
 // Whether a selection can be made from this list with these quotas.
@@ -66,7 +74,7 @@ pub spec fn is_valid(plots: [Plot], quotas: [Quota]) -> Bool {
       any quota in quotas { quota.stratum == plot.stratum }
     })
     and every quota in quotas {
-      quota.count <= plots.count(plot => plot.stratum == quota.stratum)
+      quota.count + quota.reserves <= plots.count(plot => plot.stratum == quota.stratum)
     }
 }
 
@@ -95,6 +103,11 @@ pub spec fn has_fault(plots: [Plot], quotas: [Quota], fault: PlanError) -> Bool 
       quotas.has(quota)
         and available == plots.count(plot => plot.stratum == quota.stratum)
         and quota.count > available
+    }
+    :too_many_reserves(Shortfall { quota, available }) => {
+      quotas.has(quota)
+        and available == plots.count(plot => plot.stratum == quota.stratum)
+        and quota.count <= available < quota.count + quota.reserves
     }
   }
 }
@@ -131,6 +144,9 @@ pub fn ids_by_stratum(plots: [Plot], quotas: [Quota]) -> List<List<Str>> fails P
   for at, quota in quotas {
     available = groups[at].size
     if quota.count > available { fail :quota_too_large(Shortfall { quota, available }) }
+    if quota.count + quota.reserves > available {
+      fail :too_many_reserves(Shortfall { quota, available })
+    }
   }
 
   groups

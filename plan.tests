@@ -27,6 +27,11 @@ test "a quota larger than its stratum is rejected" {
   expect rejection([], [("meadow", 1 << 56)]).ends_with("but only 0 plots")
 }
 
+test "reserves that don't fit beside the quota are rejected" {
+  expect ids_by_stratum(plots[..1], [Quota { stratum: "wetland", count: 1, reserves: 1 }]) fails e
+    and "{e}" == "stratum wetland has a quota of 1 and 1 reserve, but only 1 plot"
+}
+
 test "a plot that's listed twice is rejected, in its own stratum or another" {
   listed = plots + [Plot { id: "W1", stratum: each("wetland", "slope") }]
   expect rejection(listed, [("wetland", 0), ("slope", 0)]) == "plot W1 is listed more than once"
@@ -86,6 +91,15 @@ test "a rejection's text names any plot or stratum, and is safe to print" (start
     shortfall = Shortfall { quota: Quota { stratum: name, count: 7 }, available: 2 }
     too_large = PlanError.quota_too_large(shortfall)
     expect_names("{too_large}", "stratum ", name, " has a quota of 7, but only 2 plots")
+
+    quota = Quota { stratum: name, count: 2, reserves: 5 }
+    too_many = PlanError.too_many_reserves(Shortfall { quota, available: 6 })
+    expect_names(
+      "{too_many}",
+      "stratum ",
+      name,
+      " has a quota of 2 and 5 reserves, but only 6 plots",
+    )
   }
 }
 

@@ -355,3 +355,37 @@ test "a plan is accepted just when its printed list can be typed back in" (
 
   expect survives_printing(name)
 }
+
+// Under the known key, the wetland ranks W2, W1, W4, W5, W6, W3, and the slope S4, S2, S1, S3.
+fn season(count: Size = 2, spare: Size = 3) -> Plan {
+  wet = List.filled_by(6, n => Plot { id: "W{n + 1}", stratum: "wetland" })
+  dry = List.filled_by(4, n => Plot { id: "S{n + 1}", stratum: "slope" })
+  quotas = [
+    Quota { stratum: "wetland", count, reserves: spare },
+    Quota { stratum: "slope", count: 1, reserves: 1 },
+  ]
+
+  Plan { plots: wet + dry, quotas }
+}
+
+fn ids_of(plots: [Plot]) -> List<Text> { plots.map(plot => plot.id) }
+
+test "reserves don't change the selection or its audit" {
+  Plan { plots, quotas } = season(spare: each(0..=4))
+  expect check_plan(plots, quotas) succeeds
+  expect ids_of(select(known_key, plots, quotas)) == ["S4", "W2", "W1"]
+  expect audit(known_key, known_key.commitment(), plots, quotas, ["S4", "W2", "W1"]) succeeds
+  expect audit(known_key, known_key.commitment(), plots, quotas, [
+    "S4", "W2", "W4",
+  ]) fails Discrepancy(found) and found == :not_selected("W4")
+}
+
+test "a plan is refused if a quota and its reserves exceed the stratum" {
+  plan = season(spare: each(5, 1 << 56))
+  expect_rejected(plan, :too_many_reserves(Shortfall { quota: plan.quotas[0], available: 6 }))
+}
+
+test "a quota that's too large by itself is blamed, and not its reserves" {
+  plan = season(count: each(7, 1 << 56), spare: each(1, 1 << 56))
+  expect_rejected(plan, :quota_too_large(Shortfall { quota: plan.quotas[0], available: 6 }))
+}
