@@ -88,6 +88,17 @@ pub fn select(key: SurveyKey, plots: [Plot], quotas: [Quota]) -> List<Plot> fail
   chosen
 }
 
+// Returns the plots that rank next after each stratum's selection, as many as its reserves. They're
+// listed by the name of the stratum, and then in the order that they'd be used.
+pub fn reserves(key: SurveyKey, plots: [Plot], quotas: [Quota]) -> List<Plot> fails PlanError {
+  by_name = quotas.sorted_by(quota => quota.stratum[..])
+  groups = plan.ids_by_stratum(plots, by_name)
+
+  var waiting = List<Plot>()
+  for at, quota in by_name { waiting.append(reserves_in_stratum(key, groups[at], quota)) }
+  waiting
+}
+
 // Confirms that the revealed key is the one that was committed to, and that `reported` has the
 // identifiers of just the plots that it selects, in any order. The commitment, the plots and the
 // quotas have to be those that were published before the season.
@@ -142,4 +153,9 @@ fn select_in_stratum(
   claim rules.is_in_order(key, result)
 
   ranking.lowest(key, ids, quota.count).map(id => Plot { id, stratum: quota.stratum })
+}
+
+fn reserves_in_stratum(key: SurveyKey, ids: [Str], quota: Quota) -> List<Plot> {
+  ranked = ranking.lowest(key, ids, quota.count + quota.reserves)
+  ranked[quota.count..].map(id => Plot { id, stratum: quota.stratum })
 }

@@ -76,6 +76,7 @@ fn expect_rejected(plan: Plan, fault: PlanError, reported: [Text] = []) {
   Plan { plots, quotas } = plan
   expect check_plan(plots, quotas) fails found and found == fault
   expect select(known_key, plots, quotas) fails found and found == fault
+  expect reserves(known_key, plots, quotas) fails found and found == fault
   expect audit(known_key, known_key.commitment(), plots, quotas, reported) fails PlanError(found)
     and found == fault
 }
@@ -388,4 +389,47 @@ test "a plan is refused if a quota and its reserves exceed the stratum" {
 test "a quota that's too large by itself is blamed, and not its reserves" {
   plan = season(count: each(7, 1 << 56), spare: each(1, 1 << 56))
   expect_rejected(plan, :quota_too_large(Shortfall { quota: plan.quotas[0], available: 6 }))
+}
+
+fn season_reserves(count: Size, spare: Size) -> List<Text> {
+  Plan { plots, quotas } = season(count, spare)
+  ids_of(reserves(known_key, plots, quotas))
+}
+
+test season_reserves {
+  2, 3 => ["S2", "W4", "W5", "W6"]
+  2, 4 => ["S2", "W4", "W5", "W6", "W3"]
+  2, 0 => ["S2"]
+  0, 2 => ["S2", "W2", "W1"]
+}
+
+// Makes a valid plan in which about `spares` / 255 of each stratum's other plots are reserves.
+fn plan_with_reserves(numbers: [u8], shares: [u8; 3], spares: [u8; 3]) -> Plan {
+  var plan = plan_of(numbers, shares)
+  for at, stratum in strata {
+    others = plan.plots.count(plot => plot.stratum == stratum) - plan.quotas[at].count
+    plan.quotas[at].reserves = (others * spares[at]).ceil_div(255)
+  }
+
+  plan
+}
+
+// The reserves in the ticket's words, with none of the package's code.
+fn plain_reserves(key: SurveyKey, plots: [Plot], quotas: [Quota]) -> List<Plot> {
+  chosen = plain_select(key, plots, quotas)
+  spares = quotas.map(quota => Quota { stratum: quota.stratum, count: quota.reserves })
+  plain_select(key, plots.filter(plot => not chosen.has(plot)), spares)
+}
+
+test "the reserves agree with a plain version, in any order" (
+  key: SurveyKey,
+  numbers: List<u8>,
+  shares: [u8; 3],
+  spares: [u8; 3],
+) {
+  Plan { plots, quotas } = plan_with_reserves(numbers, shares, spares)
+  expected = plain_reserves(key, plots, quotas)
+  expect reserves(key, plots, quotas) == expected
+  expect reserves(key, plots.reversed(), quotas.reversed()) == expected
+  expect select(key, plots, quotas) == select(key, plots, plan_of(numbers, shares).quotas)
 }
