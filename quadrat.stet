@@ -14,6 +14,7 @@ import ./names
 import ./plan
 import ./ranking
 import ./report
+import ./revision
 import ./rules
 
 pub type SurveyKey = keys.SurveyKey
@@ -25,6 +26,10 @@ pub type BadName = plan.BadName
 pub type NameKind = plan.NameKind
 pub type NameFlaw = names.NameFlaw
 pub type Shortfall = plan.Shortfall
+pub type Drop = revision.Drop
+pub type DropError = revision.DropError
+pub type BadReason = revision.BadReason
+pub type Excess = revision.Excess
 pub type Discrepancy = report.Discrepancy
 
 // Fails just when `select` would. It needs no key, so a plan can be checked before it's published.
@@ -97,6 +102,26 @@ pub fn reserves(key: SurveyKey, plots: [Plot], quotas: [Quota]) -> List<Plot> fa
   var waiting = List<Plot>()
   for at, quota in by_name { waiting.append(reserves_in_stratum(key, groups[at], quota)) }
   waiting
+}
+
+// Returns each stratum's lowest-ranked plots that aren't dropped, as many as its quota, in the same
+// order as `select`. `drops` are all of the season's drops so far, in any order.
+pub fn revised_selection(
+  key: SurveyKey,
+  plots: [Plot],
+  quotas: [Quota],
+  drops: [Drop],
+) -> List<Plot> fails PlanError | DropError {
+  by_name = quotas.sorted_by(quota => quota.stratum[..])
+  groups = plan.ids_by_stratum(plots, by_name)
+  dropped = revision.dropped_ids(plots, drops)
+
+  var chosen = List<Plot>()
+  for at, quota in by_name {
+    chosen.append(revision.revise_stratum(key, groups[at], quota, dropped))
+  }
+
+  chosen
 }
 
 // Confirms that the revealed key is the one that was committed to, and that `reported` has the

@@ -77,6 +77,11 @@ fn expect_rejected(plan: Plan, fault: PlanError, reported: [Text] = []) {
   expect check_plan(plots, quotas) fails found and found == fault
   expect select(known_key, plots, quotas) fails found and found == fault
   expect reserves(known_key, plots, quotas) fails found and found == fault
+
+  // The plan's fault comes before that of a drop.
+  drops = flooded(["W9"])
+  expect revised_selection(known_key, plots, quotas, drops) fails PlanError(found)
+    and found == fault
   expect audit(known_key, known_key.commitment(), plots, quotas, reported) fails PlanError(found)
     and found == fault
 }
@@ -432,4 +437,69 @@ test "the reserves agree with a plain version, in any order" (
   expect reserves(key, plots, quotas) == expected
   expect reserves(key, plots.reversed(), quotas.reversed()) == expected
   expect select(key, plots, quotas) == select(key, plots, plan_of(numbers, shares).quotas)
+}
+
+fn flooded(ids: [Str]) -> List<Drop> { ids.map(id => Drop { id, reason: "flooded" }) }
+
+// Returns the revised selection's identifiers, or why the drops were refused.
+fn outcome(plan: Plan, drops: [Drop]) -> Text {
+  chosen = revised_selection(known_key, plan.plots, plan.quotas, drops) catch e { return "{e}" }
+  ids_of(chosen).join(" ")
+}
+
+fn after_floods(plan: Plan, ids: [Str]) -> Text { outcome(plan, flooded(ids)) }
+
+test after_floods {
+  season(), []                       => "S4 W2 W1"
+  season(), ["W1"]                   => "S4 W2 W4"
+  season(), ["W2", "W1", "W4"]       => "S4 W5 W6"
+  season(), ["W4"]                   => "plot W4 was dropped, but its turn never came"
+  season(), ["W1", "W5"]             => "plot W5 was dropped, but its turn never came"
+  season(0, 2), ["W2"]               => "plot W2 was dropped, but its turn never came"
+  season(), ["W9"]                   => "plot W9 was dropped, but isn't on the plot list"
+  season(), ["w1"]                   => "plot w1 was dropped, but isn't on the plot list"
+  season(), ["W1 "]                  => `plot "W1 " was dropped, but isn't on the plot list`
+  season(), ["W2", "W1", "W4", "W5"] => "stratum wetland has 4 drops, but only 3 reserves"
+  season(), ["S4", "S2"]             => "stratum slope has 2 drops, but only 1 reserve"
+  season(2, 0), ["W1"]               => "stratum wetland has 1 drop, but only 0 reserves"
+}
+
+const three_drops: List<Drop> = [
+  Drop { id: "W4", reason: "access refused" },
+  Drop { id: "S4", reason: "landslip" },
+  Drop { id: "W1", reason: "flooded" },
+]
+
+test "a reserve that has come in can be dropped too, in any order of the lists" {
+  var plan = season(), drops = three_drops
+  drops.swap(0, each(0..3))
+  drops.swap(1, each(1..3))
+  plan.plots.swap(0, each(0, 3, 9))
+  plan.quotas.swap(0, each(0, 1))
+  expect outcome(plan, drops) == "S2 W2 W5"
+}
+
+test "a plot that's dropped twice doesn't count as two drops" {
+  drops = flooded(["S4"]) + [Drop { id: "S4", reason: each("landslip", "flooded") }]
+  expect outcome(season(), drops) == "plot S4 was dropped more than once"
+}
+
+fn with_reason(reason: Str) -> Text { outcome(season(), [Drop { id: "W1", reason }]) }
+
+test with_reason {
+  "inondé, 2 m" => "S4 W2 W4"
+  ""            => "the reason for dropping plot W1 is empty"
+  "too  wet"    => "the reason for dropping plot W1 has a stray space"
+  "wet\n"       => "the reason for dropping plot W1 has the hidden character U+000A"
+}
+
+test "a tie between reserves goes to the lower identifier" {
+  first = "hcohgiapdppepgkh"
+  second = "igpemdgdnfleooml"
+  var plan = wetland_plan(each([first, second, "W1", "W2"], ["W2", "W1", second, first]), 2)
+  plan.quotas[0].reserves = 2
+  expect ids_of(reserves(known_key, plan.plots, plan.quotas)) == [first, second]
+  expect after_floods(plan, ["W1"]) == "W2 {first}"
+  expect after_floods(plan, ["W1", first]) == "W2 {second}"
+  expect after_floods(plan, ["W1", second]) == "plot {second} was dropped, but its turn never came"
 }

@@ -15,6 +15,11 @@ pub spec fn precedes(key: SurveyKey, a: Str, b: Str) -> Bool {
   first < second or (first == second and a < b)
 }
 
+// Whether `a` would be selected before `b`.
+pub fn comes_before(key: SurveyKey, a: Str, b: Str) -> Bool {
+  (rank(key, a), a) < (rank(key, b), b)
+}
+
 // Whether `chosen` are the first few of `ids` in the order of selection.
 pub spec fn are_lowest(key: SurveyKey, chosen: [Str], ids: [Str]) -> Bool {
   (every id in chosen { ids.has(id) })
