@@ -152,7 +152,7 @@ pub fn audit(
   claim (fails Discrepancy(:wrong_key)) == not is_committed_key
   claim if fails PlanError(fault) { plan.has_fault(plots, quotas, fault) }
   claim if is_committed_key and fails Discrepancy(fault) {
-    select(key, plots, quotas) returns chosen and report.has_fault(reported, chosen, fault)
+    select(key, plots, quotas) returns chosen and report.has_fault(reported, chosen, [], fault)
   }
 
   // Only a wrong key comes before a bad name.
@@ -160,7 +160,21 @@ pub fn audit(
     == (is_committed_key and not plan.has_good_names(plots, quotas))
 
   if key.commitment() != commitment { fail Discrepancy.wrong_key }
-  report.compare(reported, select(key, plots, quotas))
+  report.compare(reported, select(key, plots, quotas), [])
+}
+
+// Audits a season in which the team dropped plots, so `reported` has to match the revised
+// selection.
+pub fn audit_with_drops(
+  key: SurveyKey,
+  commitment: Commitment,
+  plots: [Plot],
+  quotas: [Quota],
+  drops: [Drop],
+  reported: [Text],
+) fails PlanError | DropError | Discrepancy {
+  if key.commitment() != commitment { fail Discrepancy.wrong_key }
+  report.compare(reported, revised_selection(key, plots, quotas, drops), drops)
 }
 
 // `ids` are the plots of the quota's stratum. The whole list is only there for the claims.

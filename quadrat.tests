@@ -84,6 +84,11 @@ fn expect_rejected(plan: Plan, fault: PlanError, reported: [Text] = []) {
     and found == fault
   expect audit(known_key, known_key.commitment(), plots, quotas, reported) fails PlanError(found)
     and found == fault
+  expect audit_plan(plan, drops, reported) fails PlanError(found) and found == fault
+}
+
+fn audit_plan(plan: Plan, drops: [Drop], reported: [Text]) {
+  audit_with_drops(known_key, known_key.commitment(), plan.plots, plan.quotas, drops, reported)
 }
 
 test "a rejection names the plot that's listed twice" {
@@ -441,9 +446,15 @@ test "the reserves agree with a plain version, in any order" (
 
 fn flooded(ids: [Str]) -> List<Drop> { ids.map(id => Drop { id, reason: "flooded" }) }
 
-// Returns the revised selection's identifiers, or why the drops were refused.
+// Returns the revised selection's identifiers, or why the drops were refused. The audit has to
+// agree.
 fn outcome(plan: Plan, drops: [Drop]) -> Text {
-  chosen = revised_selection(known_key, plan.plots, plan.quotas, drops) catch e { return "{e}" }
+  chosen = revised_selection(known_key, plan.plots, plan.quotas, drops) catch e {
+    expect audit_plan(plan, drops, []) fails DropError(found) and "{found}" == "{e}"
+    return "{e}"
+  }
+
+  expect audit_plan(plan, drops, ids_of(chosen).reversed()) succeeds
   ids_of(chosen).join(" ")
 }
 
@@ -502,4 +513,29 @@ test "a tie between reserves goes to the lower identifier" {
   expect after_floods(plan, ["W1"]) == "W2 {first}"
   expect after_floods(plan, ["W1", first]) == "W2 {second}"
   expect after_floods(plan, ["W1", second]) == "plot {second} was dropped, but its turn never came"
+}
+
+fn verdict_after(dropped: [Str], reported: [Text]) -> Text {
+  audit_plan(season(), flooded(dropped), reported) catch e { return "{e}" }
+  "confirmed"
+}
+
+test verdict_after {
+  ["W1"], ["S4", "W2", "W4"]             => "confirmed"
+  ["W1"], ["S4", "W2", "W1", "W4"]       => "plot W1 was both dropped and reported"
+  ["W1"], ["S4", "W2", "W1"]             => "plot W1 was both dropped and reported"
+  ["W1", "W4"], ["S4", "W2", "W5", "W4"] => "plot W4 was both dropped and reported"
+  ["W1"], ["S4", "W2"]                   => "plot W4 is selected, but wasn't reported"
+  ["W1"], ["S4", "W2", "W4", "W5"]       => "plot W5 was reported, but the key doesn't select it"
+  ["W1"], ["S4", "W2", "W4", "W4"]       => "plot W4 was reported more than once"
+  [], ["S4", "W2", "W4"]                 => "plot W4 was reported, but the key doesn't select it"
+  ["W9"], []                             => "plot W9 was dropped, but isn't on the plot list"
+}
+
+test "a wrong key comes before a bad plan or a bad drop" {
+  Plan { plots, quotas } = season(spare: each(3, 5))
+  zeros = keys.SurveyKey { bytes: [0; 16] }
+  commitment = known_key.commitment()
+  drops = flooded(["W9"])
+  expect audit_with_drops(zeros, commitment, plots, quotas, drops, []) fails Discrepancy(:wrong_key)
 }

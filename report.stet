@@ -1,9 +1,15 @@
 // Compares the plots that a team reports with those that its key selects.
 
 import ./plan { Plot }
+import ./revision { Drop }
 
-// Why an audit failed. The last three hold a plot's identifier.
-pub type Discrepancy = wrong_key | reported_twice(Text) | not_selected(Text) | not_reported(Text)
+// Why an audit failed. All but the first hold a plot's identifier.
+pub type Discrepancy =
+  | wrong_key
+  | reported_twice(Text)
+  | not_selected(Text)
+  | not_reported(Text)
+  | dropped_and_reported(Text)
 
 // The team under audit chose these identifiers. A LogLine escapes them, so that one can't rewrite
 // the verdict on a reviewer's screen.
@@ -14,6 +20,7 @@ pub Discrepancy is Shown {
       :reported_twice(id) => "plot {id} was reported more than once"
       :not_selected(id) => "plot {id} was reported, but the key doesn't select it"
       :not_reported(id) => "plot {id} is selected, but wasn't reported"
+      :dropped_and_reported(id) => "plot {id} was both dropped and reported"
     }
   }
 }
@@ -28,19 +35,24 @@ pub spec fn names_exactly(reported: [Text], chosen: [Plot]) -> Bool {
 }
 
 // Whether the report really has this fault, in the plot that it names.
-pub spec fn has_fault(reported: [Text], chosen: [Plot], fault: Discrepancy) -> Bool {
+pub spec fn has_fault(reported: [Text], chosen: [Plot], drops: [Drop], fault: Discrepancy) -> Bool {
   match fault {
     :wrong_key => false
     :reported_twice(id) => reported.count(each => each == id) > 1
-    :not_selected(id) => reported.has(id) and every plot in chosen { plot.id != id }
+    :not_selected(id) => {
+      reported.has(id)
+        and not revision.is_dropped(drops, id)
+        and every plot in chosen { plot.id != id }
+    }
     :not_reported(id) => not reported.has(id) and any plot in chosen { plot.id == id }
+    :dropped_and_reported(id) => reported.has(id) and revision.is_dropped(drops, id)
   }
 }
 
 // Fails with the first discrepancy that it finds.
-pub fn compare(reported: [Text], chosen: [Plot]) fails Discrepancy {
+pub fn compare(reported: [Text], chosen: [Plot], drops: [Drop]) fails Discrepancy {
   claim succeeds == names_exactly(reported, chosen)
-  claim if fails fault { has_fault(reported, chosen, fault) }
+  claim if fails fault { has_fault(reported, chosen, drops, fault) }
 
   selected = Set.of(chosen.map(plot => plot.id[..]))
   var seen = Set<Str>()
@@ -50,7 +62,11 @@ pub fn compare(reported: [Text], chosen: [Plot]) fails Discrepancy {
     invariant every i in 0..at { seen.has(reported[i]) and selected.has(reported[i]) }
     invariant reported[..at].all_distinct(each => each)
 
-    if not selected.has(id) { fail :not_selected(id) }
+    if not selected.has(id) {
+      if drops.any(drop => drop.id == id) { fail :dropped_and_reported(id) }
+      fail :not_selected(id)
+    }
+
     if not seen.add(id) { fail :reported_twice(id) }
   }
 

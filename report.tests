@@ -9,6 +9,12 @@ fn expect_discrepancies_name(id: Str) {
     " was reported, but the key doesn't select it",
   )
   expect_names("{Discrepancy.not_reported(id)}", "plot ", id, " is selected, but wasn't reported")
+  expect_names(
+    "{Discrepancy.dropped_and_reported(id)}",
+    "plot ",
+    id,
+    " was both dropped and reported",
+  )
 }
 
 test "a discrepancy's text names any plot, and is safe to print" (start: Text) {

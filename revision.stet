@@ -46,6 +46,10 @@ pub DropError is Shown {
   }
 }
 
+pub spec fn is_dropped(drops: [Drop], id: Str) -> Bool {
+  any drop in drops { drop.id == id }
+}
+
 // Checks all that doesn't depend on a stratum's quota, and returns the dropped identifiers.
 pub fn dropped_ids(plots: [Plot], drops: [Drop]) -> Set<Str> fails DropError {
   listed = Set.of(plots.map(plot => plot.id[..]))
