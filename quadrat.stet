@@ -13,6 +13,7 @@ import ./keys
 import ./names
 import ./plan
 import ./ranking
+import ./replacements
 import ./report
 import ./revision
 import ./rules
@@ -30,6 +31,7 @@ pub type Drop = revision.Drop
 pub type DropError = revision.DropError
 pub type BadReason = revision.BadReason
 pub type Excess = revision.Excess
+pub type Replacement = replacements.Replacement
 pub type Discrepancy = report.Discrepancy
 
 // Fails just when `select` would. It needs no key, so a plan can be checked before it's published.
@@ -164,7 +166,7 @@ pub fn audit(
 }
 
 // Audits a season in which the team dropped plots, so `reported` has to match the revised
-// selection.
+// selection. Returns the replacements in each stratum that has a drop, for the reviewer to judge.
 pub fn audit_with_drops(
   key: SurveyKey,
   commitment: Commitment,
@@ -172,9 +174,10 @@ pub fn audit_with_drops(
   quotas: [Quota],
   drops: [Drop],
   reported: [Text],
-) fails PlanError | DropError | Discrepancy {
+) -> List<Replacement> fails PlanError | DropError | Discrepancy {
   if key.commitment() != commitment { fail Discrepancy.wrong_key }
   report.compare(reported, revised_selection(key, plots, quotas, drops), drops)
+  replacements.list(key, plots, quotas, drops, reported)
 }
 
 // `ids` are the plots of the quota's stratum. The whole list is only there for the claims.
@@ -195,6 +198,6 @@ fn select_in_stratum(
 }
 
 fn reserves_in_stratum(key: SurveyKey, ids: [Str], quota: Quota) -> List<Plot> {
-  ranked = ranking.lowest(key, ids, quota.count + quota.reserves)
-  ranked[quota.count..].map(id => Plot { id, stratum: quota.stratum })
+  ranking.next_lowest(key, ids, quota.count, quota.reserves)
+    .map(id => Plot { id, stratum: quota.stratum })
 }

@@ -87,7 +87,7 @@ fn expect_rejected(plan: Plan, fault: PlanError, reported: [Text] = []) {
   expect audit_plan(plan, drops, reported) fails PlanError(found) and found == fault
 }
 
-fn audit_plan(plan: Plan, drops: [Drop], reported: [Text]) {
+fn audit_plan(plan: Plan, drops: [Drop], reported: [Text]) -> List<Replacement> {
   audit_with_drops(known_key, known_key.commitment(), plan.plots, plan.quotas, drops, reported)
 }
 
@@ -488,6 +488,10 @@ test "a reserve that has come in can be dropped too, in any order of the lists" 
   plan.plots.swap(0, each(0, 3, 9))
   plan.quotas.swap(0, each(0, 1))
   expect outcome(plan, drops) == "S2 W2 W5"
+  expect audit_plan(plan, drops, ["W5", "S2", "W2"]) == [
+    Replacement { stratum: "slope", dropped: [three_drops[1]], surveyed: ["S2"] },
+    Replacement { stratum: "wetland", dropped: [three_drops[2], three_drops[0]], surveyed: ["W5"] },
+  ]
 }
 
 test "a plot that's dropped twice doesn't count as two drops" {
@@ -516,7 +520,7 @@ test "a tie between reserves goes to the lower identifier" {
 }
 
 fn verdict_after(dropped: [Str], reported: [Text]) -> Text {
-  audit_plan(season(), flooded(dropped), reported) catch e { return "{e}" }
+  _ = audit_plan(season(), flooded(dropped), reported) catch e { return "{e}" }
   "confirmed"
 }
 
@@ -538,4 +542,15 @@ test "a wrong key comes before a bad plan or a bad drop" {
   commitment = known_key.commitment()
   drops = flooded(["W9"])
   expect audit_with_drops(zeros, commitment, plots, quotas, drops, []) fails Discrepancy(:wrong_key)
+}
+
+test "an audit lists only the strata that have a drop" {
+  expect audit_plan(season(), [], ["S4", "W2", "W1"]) == []
+  expect audit_plan(season(), flooded(["W1", "W4", "W2"]), ["W6", "W5", "S4"]) == [
+    Replacement {
+      stratum: "wetland",
+      dropped: flooded(["W2", "W1", "W4"]),
+      surveyed: ["W5", "W6"],
+    },
+  ]
 }

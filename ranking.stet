@@ -43,6 +43,11 @@ pub fn lowest(key: SurveyKey, ids: [Str], count: Size) -> List<Str> {
   candidates[..count].map(candidate => candidate.id)
 }
 
+// Returns the `count` identifiers that come after the `skipped` lowest, lowest first.
+pub fn next_lowest(key: SurveyKey, ids: [Str], skipped: Size, count: Size) -> List<Str> {
+  lowest(key, ids, skipped + count)[skipped..]
+}
+
 // Guesses a rank that at least `count` of `total` identifiers are under. Ranks are spread evenly,
 // so a margin of four standard deviations is nearly always enough. A bad guess only costs time.
 fn likely_cutoff(count: Size, total: Size) -> u64 {
