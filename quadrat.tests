@@ -554,3 +554,107 @@ test "an audit lists only the strata that have a drop" {
     },
   ]
 }
+
+// Every fault that the ticket gives for dropping these plots, which are on the list and distinct.
+fn plain_faults(key: SurveyKey, plan: Plan, lost: [Plot]) -> List<DropError> {
+  var faults = List<DropError>()
+  for quota in plan.quotas {
+    own = plan.plots.filter(plot => plot.stratum == quota.stratum)
+    var filled = 0
+    for plot in own.sorted_by(plot => (siphash.siphash(key.bytes, plot.id.bytes), plot.id[..])) {
+      if not lost.has(plot) {
+        filled += 1
+      } else if filled >= quota.count {
+        faults.push(:turn_never_came(plot.id))
+      }
+    }
+
+    dropped = own.count(plot => lost.has(plot))
+    if dropped > quota.reserves { faults.push(:too_many_drops(Excess { quota, dropped })) }
+  }
+
+  faults
+}
+
+fn drops_of(lost: [Plot]) -> List<Drop> {
+  lost.map(plot => Drop { id: plot.id, reason: "no path to {plot.id}" })
+}
+
+// The replacements in the ticket's words, with none of the package's code.
+fn plain_replacements(
+  key: SurveyKey,
+  plan: Plan,
+  lost: [Plot],
+  chosen: [Plot],
+) -> List<Replacement> {
+  first_choice = plain_select(key, plan.plots, plan.quotas)
+  ranked = lost.sorted_by(plot => (siphash.siphash(key.bytes, plot.id.bytes), plot.id[..]))
+  Set.of(lost.map(plot => plot.stratum)).keys().sorted().map(stratum => Replacement {
+    stratum,
+    dropped: drops_of(ranked.filter(plot => plot.stratum == stratum)),
+    surveyed: ids_of(chosen.filter(plot => plot.stratum == stratum and not first_choice.has(plot))),
+  })
+}
+
+// Compares the revised selection and its audit with the plain versions. Returns that selection, or
+// none if the drops are refused.
+fn expect_plain_season(key: SurveyKey, plan: Plan, lost: [Plot]) -> List<Plot>? {
+  Plan { plots, quotas } = plan
+  drops = drops_of(lost)
+  faults = plain_faults(key, plan, lost)
+  if not faults.is_empty() {
+    expect revised_selection(key, plots, quotas, drops) fails DropError(found) and faults.has(found)
+    expect audit_with_drops(key, key.commitment(), plots, quotas, drops, []) fails DropError(found)
+      and faults.has(found)
+    return none
+  }
+
+  chosen = plain_select(key, plots.filter(plot => not lost.has(plot)), quotas)
+  expect revised_selection(key, plots, quotas, drops) == chosen
+  expect revised_selection(key, plots.reversed(), quotas.reversed(), drops.reversed()) == chosen
+  expect audit_with_drops(key, key.commitment(), plots, quotas, drops, ids_of(chosen).sorted())
+    == plain_replacements(key, plan, lost, chosen)
+  chosen
+}
+
+test "every set of drops in a small stratum agrees with a plain version" {
+  for count in 0..=6 {
+    for spare in 0..=6 - count {
+      plan = season(count, spare)
+      for mask in 0..64 {
+        lost = List
+          .filled_by(6, at => at)
+          .filter(at => ((mask >> at) & 1) == 1)
+          .map(at => plan.plots[at])
+        _ = expect_plain_season(known_key, plan, lost)
+      }
+    }
+  }
+}
+
+// A team loses one of the plots that it has to visit, or tries to drop any plot at all.
+type Mishap = chosen(u8) | listed(u8)
+type Mishaps = List<Mishap> where it.size <= 12
+
+test "each accepted drop swaps just that plot for one of its stratum" (
+  key: SurveyKey,
+  shares: [u8; 3],
+  spares: [u8; 3],
+  mishaps: Mishaps,
+) {
+  plan = plan_with_reserves(List.filled_by(24, n => u8(n)), shares, spares)
+  var lost = List<Plot>(), before = plain_select(key, plan.plots, plan.quotas)
+  for mishap in mishaps {
+    plot = match mishap {
+      :chosen(n) if before.size > 0 => before[n % before.size]
+      :chosen(n) | :listed(n) => plan.plots[n % 24]
+    }
+
+    if lost.has(plot) { continue }
+    after = expect_plain_season(key, plan, lost + [plot]) else continue
+    expect before.filter(each => not after.has(each)) == [plot]
+    expect after.filter(each => not before.has(each)).map(each => each.stratum) == [plot.stratum]
+    lost.push(plot)
+    before = after
+  }
+}
