@@ -1,8 +1,8 @@
 // Selects from a million plots and audits the result, and prints how long each call took. It also
-// has a list of that size refused for a bad name.
+// has a list of that size refused for a bad name, and replaces every plot of a large selection.
 
 import error
-import quadrat { BadName, Plot, Quota, SurveyKey }
+import quadrat { BadName, Drop, Plot, Quota, SurveyKey }
 
 const plot_count = 1_000_000
 
@@ -12,6 +12,8 @@ fn main() {
   run(key, strata: 100_000, quota: 3)
   run(key, strata: 1, quota: plot_count)
   refuse_last_name()
+  replace_all(key, strata: 1, quota: 400_000)
+  replace_all(key, strata: 100_000, quota: 5)
 }
 
 fn run(key: SurveyKey, strata: Size, quota: Size) {
@@ -44,4 +46,35 @@ fn refuse_last_name() {
   }
 
   fail error.other("a bad name was accepted")
+}
+
+// Each stratum has as many reserves as its quota, and every selected plot is dropped.
+fn replace_all(key: SurveyKey, strata: Size, quota: Size) {
+  plots = List.filled_by(plot_count, n => Plot { id: "plot-{n}", stratum: "stratum-{n % strata}" })
+  quotas =
+    List.filled_by(strata, n => Quota { stratum: "stratum-{n}", count: quota, reserves: quota })
+  drops = quadrat.select(key, plots, quotas).map(plot => Drop { id: plot.id, reason: "flooded" })
+
+  start = Clock.monotonic()
+  reserves = quadrat.reserves(key, plots, quotas)
+  reserves_time = Clock.monotonic() - start
+  if reserves.size != strata * quota { fail error.other("there were {reserves.size} reserves") }
+
+  revised_start = Clock.monotonic()
+  revised = quadrat.revised_selection(key, plots, quotas, drops)
+  revised_time = Clock.monotonic() - revised_start
+  if revised != reserves { fail error.other("the revised selection isn't the reserves") }
+
+  reported = revised.map(plot => plot.id)
+  audit_start = Clock.monotonic()
+  replacements = quadrat.audit_with_drops(key, key.commitment(), plots, quotas, drops, reported)
+  audit_time = Clock.monotonic() - audit_start
+  if replacements.size != strata
+      or replacements.flat_map(each => each.dropped) != drops
+      or replacements.flat_map(each => each.surveyed) != reported {
+    fail error.other("the audit returned the wrong replacements")
+  }
+
+  times = "reserves {reserves_time}, revised {revised_time}, audit {audit_time}"
+  Console.print("{quota} replaced in each of {strata}: {times}")
 }
