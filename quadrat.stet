@@ -98,11 +98,25 @@ pub fn select(key: SurveyKey, plots: [Plot], quotas: [Quota]) -> List<Plot> fail
 // Returns the plots that rank next after each stratum's selection, as many as its reserves. They're
 // listed by the name of the stratum, and then in the order that they'd be used.
 pub fn reserves(key: SurveyKey, plots: [Plot], quotas: [Quota]) -> List<Plot> fails PlanError {
+  claim never panics
+  claim terminates
+  claim succeeds == plan.is_valid(plots, quotas)
+  claim if fails fault { plan.has_fault(plots, quotas, fault) }
+  claim (fails :bad_name(_)) == not plan.has_good_names(plots, quotas)
+  claim if succeeds { rules.are_reserves(key, result, plots, quotas) }
+  claim if succeeds { rules.is_in_order(key, result) }
+
   by_name = quotas.sorted_by(quota => quota.stratum[..])
   groups = plan.ids_by_stratum(plots, by_name)
 
   var waiting = List<Plot>()
-  for at, quota in by_name { waiting.append(reserves_in_stratum(key, groups[at], quota)) }
+  for at, quota in by_name {
+    invariant rules.are_reserves(key, waiting, plots, by_name[..at])
+    invariant rules.is_in_order(key, waiting)
+
+    waiting.append(reserves_in_stratum(key, groups[at], quota, proof_only(plots)))
+  }
+
   waiting
 }
 
@@ -197,7 +211,33 @@ fn select_in_stratum(
   ranking.lowest(key, ids, quota.count).map(id => Plot { id, stratum: quota.stratum })
 }
 
-fn reserves_in_stratum(key: SurveyKey, ids: [Str], quota: Quota) -> List<Plot> {
-  ranking.next_lowest(key, ids, quota.count, quota.reserves)
-    .map(id => Plot { id, stratum: quota.stratum })
+fn reserves_in_stratum(
+  key: SurveyKey,
+  ids: [Str],
+  quota: Quota,
+  plots: ProofOnly<List<Plot>>,
+) -> List<Plot> {
+  proved require plan.lists_stratum(ids, plots, quota.stratum),
+    quota.count + quota.reserves <= ids.size
+  proved require plots.all_distinct(plot => plot.id)
+  claim every plot in result {
+    plots.has(plot) and rules.is_reserve(key, plots, quota, plot)
+  }
+
+  claim every plot in plots {
+    if rules.is_reserve(key, plots, quota, plot) { result.has(plot) }
+  }
+
+  claim rules.is_in_order(key, result)
+
+  prove every plot in plots {
+    if plot.stratum == quota.stratum {
+      rules.place(key, plots, plot) == ranking.place(key, ids, plot.id)
+    }
+  } by {
+    rules.place_in_stratum(key, plots, ids, plot)
+  }
+
+  next = ranking.next_lowest(key, ids, quota.count, quota.reserves)
+  next.map(id => Plot { id, stratum: quota.stratum })
 }

@@ -15,20 +15,27 @@ pub spec fn precedes(key: SurveyKey, a: Str, b: Str) -> Bool {
   first < second or (first == second and a < b)
 }
 
+// How many of `ids` come before `id` in the order of selection.
+pub spec fn place(key: SurveyKey, ids: [Str], id: Str) -> Int {
+  ids.count(other => precedes(key, other, id))
+}
+
 // Whether `a` would be selected before `b`.
 pub fn comes_before(key: SurveyKey, a: Str, b: Str) -> Bool {
   (rank(key, a), a) < (rank(key, b), b)
 }
 
+pub spec fn is_in_order(key: SurveyKey, ids: [Str]) -> Bool {
+  every j in 0..ids.size {
+    every i in 0..j { precedes(key, ids[i], ids[j]) }
+  }
+}
+
 // Whether `chosen` are the first few of `ids` in the order of selection.
 pub spec fn are_lowest(key: SurveyKey, chosen: [Str], ids: [Str]) -> Bool {
-  (every id in chosen { ids.has(id) })
-    and (every j in 0..chosen.size {
-      every i in 0..j { precedes(key, chosen[i], chosen[j]) }
-    })
-    and every id in ids {
-      chosen.has(id) or every taken in chosen { precedes(key, taken, id) }
-    }
+  (every id in chosen { ids.has(id) }) and is_in_order(key, chosen) and every id in ids {
+    chosen.has(id) or every taken in chosen { precedes(key, taken, id) }
+  }
 }
 
 // Returns the `count` identifiers that rank lowest, lowest first.
@@ -45,7 +52,26 @@ pub fn lowest(key: SurveyKey, ids: [Str], count: Size) -> List<Str> {
 
 // Returns the `count` identifiers that come after the `skipped` lowest, lowest first.
 pub fn next_lowest(key: SurveyKey, ids: [Str], skipped: Size, count: Size) -> List<Str> {
-  lowest(key, ids, skipped + count)[skipped..]
+  proved require skipped + count <= ids.size, ids.all_distinct(id => id)
+  claim result.size == count and is_in_order(key, result)
+  claim every id in result {
+    ids.has(id) and skipped <= place(key, ids, id) < skipped + count
+  }
+
+  claim every id in ids {
+    if skipped <= place(key, ids, id) < skipped + count { result.has(id) }
+  }
+
+  ranked = lowest(key, ids, skipped + count)
+  prove every at, id in ranked { place(key, ids, id) == at } by {
+    place_is_position(key, ranked, ids, at)
+  }
+
+  prove every id in ids { ranked.has(id) or place(key, ids, id) >= ranked.size } by {
+    place_after_lowest(key, ranked, ids, id)
+  }
+
+  ranked[skipped..]
 }
 
 // Guesses a rank that at least `count` of `total` identifiers are under. Ranks are spread evenly,
@@ -80,4 +106,22 @@ fn ranked_up_to(key: SurveyKey, ids: [Str], cutoff: u64) -> List<Ranked> {
   }
 
   found
+}
+
+pub proof fn place_is_position(key: SurveyKey, chosen: [Str], ids: [Str], at: Int) {
+  require are_lowest(key, chosen, ids), ids.all_distinct(id => id), 0 <= at < chosen.size
+  claim place(key, ids, chosen[at]) == at
+
+  earlier = ids.filter(other => precedes(key, other, chosen[at]))
+  pigeonhole(earlier, id => id, chosen[..at])
+  pigeonhole(chosen[..at], id => id, earlier)
+}
+
+pub proof fn place_after_lowest(key: SurveyKey, chosen: [Str], ids: [Str], id: Str) {
+  require are_lowest(key, chosen, ids)
+  claim if chosen.all(taken => precedes(key, taken, id)) { place(key, ids, id) >= chosen.size }
+
+  if chosen.all(taken => precedes(key, taken, id)) {
+    pigeonhole(chosen, each => each, ids.filter(other => precedes(key, other, id)))
+  }
 }
