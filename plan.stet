@@ -117,6 +117,13 @@ pub spec fn lists_stratum(ids: [Str], plots: [Plot], stratum: Str) -> Bool {
   ids == plots.filter(plot => plot.stratum == stratum).map(plot => plot.id[..])
 }
 
+// Whether `groups` has the identifiers in each quota's stratum, and enough of them to fill it.
+pub spec fn can_fill(groups: [List<Str>], plots: [Plot], quotas: [Quota]) -> Bool {
+  groups.size == quotas.size and every at, quota in quotas {
+    lists_stratum(groups[at], plots, quota.stratum) and quota.count <= groups[at].size
+  }
+}
+
 // Checks the whole plan, and returns the identifiers in each quota's stratum.
 pub fn ids_by_stratum(plots: [Plot], quotas: [Quota]) -> List<List<Str>> fails PlanError {
   claim succeeds == is_valid(plots, quotas)

@@ -66,33 +66,7 @@ pub fn select(key: SurveyKey, plots: [Plot], quotas: [Quota]) -> List<Plot> fail
   claim if succeeds { rules.is_in_order(key, result) }
 
   by_name = quotas.sorted_by(quota => quota.stratum[..])
-  groups = plan.ids_by_stratum(plots, by_name)
-
-  var chosen = List<Plot>()
-  for at, quota in by_name {
-    // Each rule holds for the strata that are done.
-    invariant every plot in chosen {
-      any done in by_name[..at] { done.stratum == plot.stratum }
-    }
-
-    invariant rules.meets_quotas(chosen, by_name[..at])
-    invariant rules.is_drawn_from(chosen, plots)
-    invariant rules.skips_none(key, chosen, plots)
-
-    // The strata come in order of name, so appending one keeps the order.
-    invariant rules.is_in_order(key, chosen)
-
-    picks = select_in_stratum(key, groups[at], quota, proof_only(plots))
-
-    // Each stratum is filled just once. Without these steps, proving the quotas takes a long
-    // search.
-    prove chosen.count(plot => plot.stratum == quota.stratum) == 0
-    prove every done in by_name[..at] { picks.count(plot => plot.stratum == done.stratum) == 0 }
-
-    chosen.append(picks)
-  }
-
-  chosen
+  select_from(key, plan.ids_by_stratum(plots, by_name), by_name, proof_only(plots))
 }
 
 // Returns the plots that rank next after each stratum's selection, as many as its reserves. They're
@@ -128,16 +102,27 @@ pub fn revised_selection(
   quotas: [Quota],
   drops: [Drop],
 ) -> List<Plot> fails PlanError | DropError {
+  spec left = revision.undropped(plots, drops)
+
+  claim never panics
+  claim terminates
+  claim succeeds == (plan.is_valid(plots, quotas) and revision.are_valid(key, plots, quotas, drops))
+  claim if fails PlanError(fault) { plan.has_fault(plots, quotas, fault) }
+  claim if fails DropError(fault) { revision.has_fault(key, plots, quotas, drops, fault) }
+
+  // The plan's faults come first.
+  claim (fails PlanError(_)) == not plan.is_valid(plots, quotas)
+  claim (fails PlanError(:bad_name(_))) == not plan.has_good_names(plots, quotas)
+
+  // The rules for a selection hold among the plots that are left.
+  claim if succeeds { rules.meets_quotas(result, quotas) }
+  claim if succeeds { rules.is_drawn_from(result, left) }
+  claim if succeeds { rules.skips_none(key, result, left) }
+  claim if succeeds { rules.is_in_order(key, result) }
+
   by_name = quotas.sorted_by(quota => quota.stratum[..])
-  groups = plan.ids_by_stratum(plots, by_name)
-  dropped = revision.dropped_ids(plots, drops)
-
-  var chosen = List<Plot>()
-  for at, quota in by_name {
-    chosen.append(revision.revise_stratum(key, groups[at], quota, dropped))
-  }
-
-  chosen
+  groups = revision.ids_left(key, plots, by_name, drops)
+  select_from(key, groups, by_name, proof_only(left))
 }
 
 // Confirms that the revealed key is the one that was committed to, and that `reported` has the
@@ -192,6 +177,48 @@ pub fn audit_with_drops(
   if key.commitment() != commitment { fail Discrepancy.wrong_key }
   report.compare(reported, revised_selection(key, plots, quotas, drops), drops)
   replacements.list(key, plots, quotas, drops, reported)
+}
+
+// `groups` are the plots of each quota's stratum. The whole list is only there for the claims.
+fn select_from(
+  key: SurveyKey,
+  groups: [List<Str>],
+  by_name: [Quota],
+  plots: ProofOnly<List<Plot>>,
+) -> List<Plot> {
+  proved require plan.can_fill(groups, plots, by_name)
+  proved require by_name.strictly_sorted((a, b) => a.stratum < b.stratum)
+  proved require plots.all_distinct(plot => plot.id)
+  claim rules.meets_quotas(result, by_name)
+  claim rules.is_drawn_from(result, plots)
+  claim rules.skips_none(key, result, plots)
+  claim rules.is_in_order(key, result)
+
+  var chosen = List<Plot>()
+  for at, quota in by_name {
+    // Each rule holds for the strata that are done.
+    invariant every plot in chosen {
+      any done in by_name[..at] { done.stratum == plot.stratum }
+    }
+
+    invariant rules.meets_quotas(chosen, by_name[..at])
+    invariant rules.is_drawn_from(chosen, plots)
+    invariant rules.skips_none(key, chosen, plots)
+
+    // The strata come in order of name, so appending one keeps the order.
+    invariant rules.is_in_order(key, chosen)
+
+    picks = select_in_stratum(key, groups[at], quota, plots)
+
+    // Each stratum is filled just once. Without these steps, proving the quotas takes a long
+    // search.
+    prove chosen.count(plot => plot.stratum == quota.stratum) == 0
+    prove every done in by_name[..at] { picks.count(plot => plot.stratum == done.stratum) == 0 }
+
+    chosen.append(picks)
+  }
+
+  chosen
 }
 
 // `ids` are the plots of the quota's stratum. The whole list is only there for the claims.

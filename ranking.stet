@@ -20,11 +20,6 @@ pub spec fn place(key: SurveyKey, ids: [Str], id: Str) -> Int {
   ids.count(other => precedes(key, other, id))
 }
 
-// Whether `a` would be selected before `b`.
-pub fn comes_before(key: SurveyKey, a: Str, b: Str) -> Bool {
-  (rank(key, a), a) < (rank(key, b), b)
-}
-
 pub spec fn is_in_order(key: SurveyKey, ids: [Str]) -> Bool {
   every j in 0..ids.size {
     every i in 0..j { precedes(key, ids[i], ids[j]) }
@@ -72,6 +67,18 @@ pub fn next_lowest(key: SurveyKey, ids: [Str], skipped: Size, count: Size) -> Li
   }
 
   ranked[skipped..]
+}
+
+// Returns one of `ids` that at least `count` of `others` come before, if there is one.
+pub fn too_late(key: SurveyKey, ids: [Str], others: [Str], count: Size) -> Str? {
+  claim (result is none) == every id in ids { place(key, others, id) < count }
+  claim if result is some(id) { ids.has(id) and place(key, others, id) >= count }
+
+  // The last in rank has the most before it, so it's the only one to try.
+  last = try ids.max_by(id => (rank(key, id), id))
+  prove every id in ids { place(key, others, id) <= place(key, others, last) }
+  limit = (rank(key, last), last)
+  if others.count(id => (rank(key, id), id) < limit) >= count { last } else { none }
 }
 
 // Guesses a rank that at least `count` of `total` identifiers are under. Ranks are spread evenly,

@@ -2,8 +2,9 @@
 
 import ./keys { SurveyKey }
 import ./names { NameFlaw }
-import ./plan { Plot, Quota, counted }
+import ./plan { Plot, PlanError, Quota, counted }
 import ./ranking
+import ./rules
 
 // A plot that couldn't be reached, and why, such as "flooded".
 pub data Drop { id: Text, reason: Text }
@@ -50,11 +51,132 @@ pub spec fn is_dropped(drops: [Drop], id: Str) -> Bool {
   any drop in drops { drop.id == id }
 }
 
+pub spec fn undropped(plots: [Plot], drops: [Drop]) -> [Plot] {
+  plots.filter(plot => not is_dropped(drops, plot.id))
+}
+
+pub spec fn dropped_count(plots: [Plot], drops: [Drop], stratum: Str) -> Int {
+  plots.count(plot => plot.stratum == stratum and is_dropped(drops, plot.id))
+}
+
+// Whether a team may make these drops.
+pub spec fn are_valid(key: SurveyKey, plots: [Plot], quotas: [Quota], drops: [Drop]) -> Bool {
+  are_well_formed(plots, drops) and every quota in quotas { fit_quota(key, plots, quota, drops) }
+}
+
+// Whether each drop is of a different plot on the list, and has a good reason.
+pub spec fn are_well_formed(plots: [Plot], drops: [Drop]) -> Bool {
+  drops.all_distinct(drop => drop.id) and every drop in drops {
+    names.is_good(drop.reason) and any plot in plots { plot.id == drop.id }
+  }
+}
+
+// Whether the stratum has a reserve for each of its drops, and none was dropped before its turn.
+pub spec fn fit_quota(key: SurveyKey, plots: [Plot], quota: Quota, drops: [Drop]) -> Bool {
+  dropped_count(plots, drops, quota.stratum) <= quota.reserves
+    and every plot in plots { not is_dropped_early(key, plots, quota, drops, plot) }
+}
+
+// Whether this plot of the stratum is dropped, though the undropped ones before it fill the quota.
+pub spec fn is_dropped_early(
+  key: SurveyKey,
+  plots: [Plot],
+  quota: Quota,
+  drops: [Drop],
+  plot: Plot,
+) -> Bool {
+  plot.stratum == quota.stratum
+    and is_dropped(drops, plot.id)
+    and rules.place(key, undropped(plots, drops), plot) >= quota.count
+}
+
+// Whether the drops really have this fault, in the plot or the stratum that it names.
+pub spec fn has_fault(
+  key: SurveyKey,
+  plots: [Plot],
+  quotas: [Quota],
+  drops: [Drop],
+  fault: DropError,
+) -> Bool {
+  has_fault_of_form(plots, drops, fault)
+    or any quota in quotas { has_fault_of_fit(key, plots, quota, drops, fault) }
+}
+
+spec fn has_fault_of_form(plots: [Plot], drops: [Drop], fault: DropError) -> Bool {
+  match fault {
+    :not_listed(id) => is_dropped(drops, id) and every plot in plots { plot.id != id }
+    :dropped_twice(id) => drops.count(drop => drop.id == id) > 1
+    :bad_reason(BadReason { drop, flaw }) => drops.has(drop) and names.has_flaw(drop.reason, flaw)
+    :turn_never_came(_) | :too_many_drops(_) => false
+  }
+}
+
+spec fn has_fault_of_fit(
+  key: SurveyKey,
+  plots: [Plot],
+  quota: Quota,
+  drops: [Drop],
+  fault: DropError,
+) -> Bool {
+  match fault {
+    :turn_never_came(id) => any plot in plots {
+      plot.id == id and is_dropped_early(key, plots, quota, drops, plot)
+    }
+    :too_many_drops(excess) => {
+      excess.quota == quota
+        and excess.dropped == dropped_count(plots, drops, quota.stratum)
+        and excess.dropped > quota.reserves
+    }
+    :not_listed(_) | :dropped_twice(_) | :bad_reason(_) => false
+  }
+}
+
+// Checks the drops, and returns the identifiers that are left in each quota's stratum.
+pub fn ids_left(key: SurveyKey, plots: [Plot], quotas: [Quota], drops: [Drop]) -> List<List<Str>>
+    fails PlanError | DropError {
+  claim succeeds == (plan.is_valid(plots, quotas) and are_valid(key, plots, quotas, drops))
+  claim if fails PlanError(fault) { plan.has_fault(plots, quotas, fault) }
+  claim if fails DropError(fault) { has_fault(key, plots, quotas, drops, fault) }
+  claim (fails PlanError(_)) == not plan.is_valid(plots, quotas)
+  claim (fails PlanError(:bad_name(_))) == not plan.has_good_names(plots, quotas)
+  claim if succeeds { plan.can_fill(result, undropped(plots, drops), quotas) }
+
+  groups = plan.ids_by_stratum(plots, quotas)
+  dropped = dropped_ids(plots, drops)
+
+  var left = List<List<Str>>()
+  for at, quota in quotas {
+    invariant left.size == at
+    invariant every i in 0..at {
+      plan.lists_stratum(left[i], undropped(plots, drops), quotas[i].stratum)
+    }
+
+    invariant every i in 0..at { quotas[i].count <= left[i].size }
+    invariant every done in quotas[..at] { fit_quota(key, plots, done, drops) }
+
+    kept = left_in_stratum(key, groups[at], quota, dropped, proof_only(plots), proof_only(drops))
+    prove quota.count <= kept.size
+    left.push(kept)
+  }
+
+  left
+}
+
 // Checks all that doesn't depend on a stratum's quota, and returns the dropped identifiers.
-pub fn dropped_ids(plots: [Plot], drops: [Drop]) -> Set<Str> fails DropError {
+fn dropped_ids(plots: [Plot], drops: [Drop]) -> Set<Str> fails DropError {
+  claim succeeds == are_well_formed(plots, drops)
+  claim if fails fault { has_fault_of_form(plots, drops, fault) }
+  claim if succeeds {
+    every plot in plots { result.has(plot.id) == is_dropped(drops, plot.id) }
+  }
+
   listed = Set.of(plots.map(plot => plot.id[..]))
   var seen = Set<Str>()
-  for drop in drops {
+  for at, drop in drops {
+    invariant every id in seen { drops[..at].count(each => each.id == id) > 0 }
+    invariant every i in 0..at { seen.has(drops[i].id) }
+    invariant are_well_formed(plots, drops[..at])
+
     if not listed.has(drop.id) { fail :not_listed(drop.id) }
     if not seen.add(drop.id) { fail :dropped_twice(drop.id) }
     if names.find_flaw(drop.reason) is some(flaw) { fail :bad_reason(BadReason { drop, flaw }) }
@@ -63,20 +185,79 @@ pub fn dropped_ids(plots: [Plot], drops: [Drop]) -> Set<Str> fails DropError {
   seen
 }
 
-// Checks the drops among `ids`, which are the plots of the quota's stratum, and returns its
-// lowest-ranked plots that aren't dropped.
-pub fn revise_stratum(key: SurveyKey, ids: [Str], quota: Quota, dropped: Set<Str>) -> List<Plot>
-    fails DropError {
-  lost = ids.filter(id => dropped.has(id))
-  if lost.size > quota.reserves { fail :too_many_drops(Excess { quota, dropped: lost.size }) }
-
-  picks = ranking.lowest(key, ids.filter(id => not dropped.has(id)), quota.count)
-
-  // The last pick fills the quota, so only the plots before it ever had a turn.
-  for id in lost {
-    had_turn = picks.last() is some(last) and ranking.comes_before(key, id, last)
-    if not had_turn { fail :turn_never_came(id) }
+// Checks the drops among `ids`, which are the plots of the quota's stratum, and returns the rest.
+// The whole lists are only there for the claims.
+fn left_in_stratum(
+  key: SurveyKey,
+  ids: [Str],
+  quota: Quota,
+  dropped: Set<Str>,
+  plots: ProofOnly<List<Plot>>,
+  drops: ProofOnly<List<Drop>>,
+) -> List<Str> fails DropError {
+  proved require plan.lists_stratum(ids, plots, quota.stratum)
+  proved require every plot in plots { dropped.has(plot.id) == is_dropped(drops, plot.id) }
+  claim succeeds == fit_quota(key, plots, quota, drops)
+  claim if fails fault { has_fault_of_fit(key, plots, quota, drops, fault) }
+  claim if succeeds {
+    plan.lists_stratum(result, undropped(plots, drops), quota.stratum)
   }
 
-  picks.map(id => Plot { id, stratum: quota.stratum })
+  claim if succeeds { result.size >= ids.size - quota.reserves }
+
+  lost = ids.filter(id => dropped.has(id))
+  kept = ids.filter(id => not dropped.has(id))
+  proof split_by_drops(ids, plots, quota.stratum, drops, dropped)
+  prove every plot in plots {
+    if plot.stratum == quota.stratum {
+      rules.place(key, undropped(plots, drops), plot) == ranking.place(key, kept, plot.id)
+    }
+  } by {
+    rules.place_in_stratum(key, undropped(plots, drops), kept, plot)
+  }
+
+  prove every plot in plots {
+    if plot.stratum == quota.stratum and is_dropped(drops, plot.id) { lost.has(plot.id) }
+  }
+
+  prove every id in lost {
+    any plot in plots {
+      plot.id == id and plot.stratum == quota.stratum and is_dropped(drops, id)
+    }
+  }
+
+  if lost.size > quota.reserves { fail :too_many_drops(Excess { quota, dropped: lost.size }) }
+  if ranking.too_late(key, lost, kept, quota.count) is some(id) { fail :turn_never_came(id) }
+  kept
+}
+
+// Splitting a stratum's identifiers by `dropped` is the same as splitting its plots by `drops`.
+proof fn split_by_drops(ids: [Str], plots: [Plot], stratum: Str, drops: [Drop], dropped: Set<Str>) {
+  require plan.lists_stratum(ids, plots, stratum)
+  require every plot in plots { dropped.has(plot.id) == is_dropped(drops, plot.id) }
+  claim ids.filter(id => dropped.has(id)).size == dropped_count(plots, drops, stratum)
+  claim plan.lists_stratum(ids.filter(id => not dropped.has(id)), undropped(plots, drops), stratum)
+
+  own = plots.filter(plot => plot.stratum == stratum)
+  prove ids.filter(id => dropped.has(id)).size == own.count(plot => dropped.has(plot.id))
+  prove own.count(plot => dropped.has(plot.id)) == own.count(plot => is_dropped(drops, plot.id))
+  filter_ids(ids, own, id => not dropped.has(id))
+  kept = own.filter(plot => not dropped.has(plot.id))
+  prove identical(ids.filter(id => not dropped.has(id)), kept.map(plot => plot.id[..]))
+  filter_same(own, plot => not dropped.has(plot.id), plot => not is_dropped(drops, plot.id))
+  filters_commute(plots, plot => plot.stratum == stratum, plot => not is_dropped(drops, plot.id))
+  prove identical(kept, undropped(plots, drops).filter(plot => plot.stratum == stratum))
+}
+
+proof fn filter_ids(ids: [Str], plots: [Plot], keep: fn(Str) -> Bool) {
+  require ids == plots.map(plot => plot.id[..])
+  claim ids.filter(keep) == plots.filter(plot => keep(plot.id)).map(plot => plot.id[..])
+
+  if plots.size > 0 {
+    filter_ids(ids[..ids.size - 1], plots[..plots.size - 1], keep)
+  }
+}
+
+proof fn filters_commute<T: Exact>(xs: [T], f: fn(T) -> Bool, g: fn(T) -> Bool) {
+  claim identical(xs.filter(f).filter(g), xs.filter(g).filter(f))
 }
