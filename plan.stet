@@ -117,6 +117,11 @@ pub spec fn lists_stratum(ids: [Str], plots: [Plot], stratum: Str) -> Bool {
   ids == plots.filter(plot => plot.stratum == stratum).map(plot => plot.id[..])
 }
 
+pub proof fn stratum_is_distinct(ids: [Str], plots: [Plot], stratum: Str) {
+  require lists_stratum(ids, plots, stratum), plots.all_distinct(plot => plot.id)
+  claim ids.all_distinct(id => id)
+}
+
 // Whether `groups` has the identifiers in each quota's stratum, and enough of them to fill it.
 pub spec fn can_fill(groups: [List<Str>], plots: [Plot], quotas: [Quota]) -> Bool {
   groups.size == quotas.size and every at, quota in quotas {

@@ -174,6 +174,42 @@ pub fn audit_with_drops(
   drops: [Drop],
   reported: [Text],
 ) -> List<Replacement> fails PlanError | DropError | Discrepancy {
+  spec is_committed_key = commitment.digest == sha256.sha256(key.bytes)
+  spec is_good_plan = plan.is_valid(plots, quotas)
+  spec are_good_drops = revision.are_valid(key, plots, quotas, drops)
+
+  claim never panics
+  claim terminates
+  claim if succeeds { is_committed_key and is_good_plan and are_good_drops }
+  claim if succeeds {
+    revised_selection(key, plots, quotas, drops) returns chosen
+      and report.names_exactly(reported, chosen)
+  }
+
+  claim if succeeds {
+    replacements.are_right(key, result, plots, quotas, drops, reported)
+  }
+
+  // An honest survey always passes.
+  claim if is_committed_key and revised_selection(key, plots, quotas, drops) returns chosen {
+    if report.names_exactly(reported, chosen) { succeeds }
+  }
+
+  // A team is never blamed for what it didn't do.
+  claim if fails PlanError(fault) { plan.has_fault(plots, quotas, fault) }
+  claim if fails DropError(fault) { revision.has_fault(key, plots, quotas, drops, fault) }
+  claim if is_committed_key and fails Discrepancy(fault) {
+    revised_selection(key, plots, quotas, drops) returns chosen
+      and report.has_fault(reported, chosen, drops, fault)
+  }
+
+  // The key comes first, then the plan, the drops and the report.
+  claim (fails Discrepancy(:wrong_key)) == not is_committed_key
+  claim (fails PlanError(_)) == (is_committed_key and not is_good_plan)
+  claim (fails DropError(_)) == (is_committed_key and is_good_plan and not are_good_drops)
+  claim (fails PlanError(:bad_name(_)))
+    == (is_committed_key and not plan.has_good_names(plots, quotas))
+
   if key.commitment() != commitment { fail Discrepancy.wrong_key }
   report.compare(reported, revised_selection(key, plots, quotas, drops), drops)
   replacements.list(key, plots, quotas, drops, reported)

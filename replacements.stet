@@ -4,10 +4,75 @@ import ./keys { SurveyKey }
 import ./plan { Plot, PlanError, Quota }
 import ./ranking
 import ./revision { Drop }
+import ./rules
 
 // A stratum's drops, and the identifiers of the reserves that were surveyed. Both are in rank
 // order.
 pub data Replacement { stratum: Text, dropped: List<Drop>, surveyed: List<Text> }
+
+// Whether `found` has a Replacement for just the strata that have a drop, by name, and each is
+// right.
+pub spec fn are_right(
+  key: SurveyKey,
+  found: [Replacement],
+  plots: [Plot],
+  quotas: [Quota],
+  drops: [Drop],
+  reported: [Text],
+) -> Bool {
+  found.strictly_sorted((a, b) => a.stratum < b.stratum)
+    and (every plot in plots {
+      if revision.is_dropped(drops, plot.id) {
+        any each in found { each.stratum == plot.stratum }
+      }
+    })
+    and every each in found {
+      each.dropped.size > 0
+        and lists_drops(key, each.dropped, plots, each.stratum, drops)
+        and any quota in quotas {
+          quota.stratum == each.stratum
+            and lists_surveyed(key, each.surveyed, plots, quota, reported)
+        }
+    }
+}
+
+// Whether `listed` has all of the stratum's drops with their own reasons, in rank order, and no
+// other.
+spec fn lists_drops(
+  key: SurveyKey,
+  listed: [Drop],
+  plots: [Plot],
+  stratum: Str,
+  drops: [Drop],
+) -> Bool {
+  listed.strictly_sorted((a, b) => ranking.precedes(key, a.id, b.id))
+    and (every drop in listed { drops.has(drop) and is_in_stratum(plots, stratum, drop.id) })
+    and every drop in drops {
+      if is_in_stratum(plots, stratum, drop.id) { listed.has(drop) }
+    }
+}
+
+// Whether `listed` has all of the quota's reserves that were reported, in rank order, and no other.
+spec fn lists_surveyed(
+  key: SurveyKey,
+  listed: [Text],
+  plots: [Plot],
+  quota: Quota,
+  reported: [Text],
+) -> Bool {
+  listed.strictly_sorted((a, b) => ranking.precedes(key, a, b))
+    and (every id in listed {
+      reported.has(id)
+        and any plot in plots { plot.id == id and rules.is_reserve(key, plots, quota, plot) }
+    })
+    and every plot in plots {
+      if rules.is_reserve(key, plots, quota, plot) and reported.has(plot.id) { listed.has(plot.id) }
+    }
+}
+
+spec fn is_in_stratum(plots: [Plot], stratum: Str, id: Str) -> Bool {
+  any plot in plots { plot.id == id and plot.stratum == stratum }
+}
 
 // Returns a Replacement for each stratum that has a drop, by name.
 pub fn list(
@@ -17,28 +82,129 @@ pub fn list(
   drops: [Drop],
   reported: [Text],
 ) -> List<Replacement> fails PlanError {
+  proved require drops.all_distinct(drop => drop.id)
+  claim succeeds == plan.is_valid(plots, quotas)
+  claim if succeeds { are_right(key, result, plots, quotas, drops, reported) }
+
   by_name = quotas.sorted_by(quota => quota.stratum[..])
   groups = plan.ids_by_stratum(plots, by_name)
   reasons = Map.of(drops, drop => (drop.id[..], drop.reason[..]))
   visited = Set.of(reported.map(id => id[..]))
 
+  prove every drop in drops { reasons.get(drop.id) == drop.reason }
+  prove every id, _ in reasons {
+    any drop in drops { drop.id == id }
+  }
+
   var found = List<Replacement>()
   for at, quota in by_name {
+    invariant found.strictly_sorted((a, b) => a.stratum < b.stratum)
+    invariant every plot in plots {
+      every done in by_name[..at] {
+        if done.stratum == plot.stratum and revision.is_dropped(drops, plot.id) {
+          any each in found { each.stratum == plot.stratum }
+        }
+      }
+    }
+
+    invariant every each in found {
+      each.dropped.size > 0 and lists_drops(key, each.dropped, plots, each.stratum, drops)
+    }
+
+    invariant every each in found {
+      any done in by_name[..at] {
+        done.stratum == each.stratum and lists_surveyed(key, each.surveyed, plots, done, reported)
+      }
+    }
+
+    proof plan.stratum_is_distinct(groups[at], plots, quota.stratum)
     dropped = drops_among(key, groups[at], reasons)
+    proof drops_are_listed(key, dropped, groups[at], reasons, plots, quota.stratum, drops)
     if dropped.is_empty() { continue }
-    surveyed = ranking.next_lowest(key, groups[at], quota.count, quota.reserves)
-      .filter(id => visited.has(id))
-    found.push(Replacement {
-      stratum: quota.stratum,
-      dropped,
-      surveyed: surveyed.map(id => Text(id)),
-    })
+    surveyed =
+      surveyed_among(key, groups[at], quota, visited, proof_only(plots), proof_only(reported))
+    found.push(Replacement { stratum: quota.stratum, dropped, surveyed })
   }
 
   found
 }
 
 fn drops_among(key: SurveyKey, ids: [Str], reasons: Map<Str, Str>) -> List<Drop> {
+  proved require ids.all_distinct(id => id)
+  claim result.strictly_sorted((a, b) => ranking.precedes(key, a.id, b.id))
+  claim every drop in result { ids.has(drop.id) and reasons.get(drop.id) == drop.reason }
+  claim every id in ids {
+    if reasons.has(id) {
+      any drop in result { drop.id == id }
+    }
+  }
+
   lost = ids.filter(id => reasons.has(id))
-  ranking.lowest(key, lost, lost.size).map(id => Drop { id, reason: reasons[id] })
+  ranked = ranking.lowest(key, lost, lost.size)
+  proof pigeonhole(ranked, id => id, lost)
+  ranked.map(id => Drop { id, reason: reasons[id] })
+}
+
+// `ids` are the plots of the quota's stratum. The whole lists are only there for the claims.
+fn surveyed_among(
+  key: SurveyKey,
+  ids: [Str],
+  quota: Quota,
+  visited: Set<Str>,
+  plots: ProofOnly<List<Plot>>,
+  reported: ProofOnly<List<Text>>,
+) -> List<Text> {
+  proved require plan.lists_stratum(ids, plots, quota.stratum),
+    quota.count + quota.reserves <= ids.size
+  proved require plots.all_distinct(plot => plot.id)
+  proved require every id in ids { visited.has(id) == reported.has(id) }
+  claim lists_surveyed(key, result, plots, quota, reported)
+
+  prove every plot in plots {
+    if plot.stratum == quota.stratum {
+      rules.place(key, plots, plot) == ranking.place(key, ids, plot.id)
+    }
+  } by {
+    rules.place_in_stratum(key, plots, ids, plot)
+  }
+
+  spare = ranking.next_lowest(key, ids, quota.count, quota.reserves)
+  seen = spare.filter(id => visited.has(id))
+  surveyed = seen.map(id => Text(id))
+  prove every id in seen { surveyed.has(id) }
+  prove every plot in plots {
+    if rules.is_reserve(key, plots, quota, plot) { ids.has(plot.id) and spare.has(plot.id) }
+  }
+
+  surveyed
+}
+
+proof fn drops_are_listed(
+  key: SurveyKey,
+  listed: [Drop],
+  ids: [Str],
+  reasons: Map<Str, Str>,
+  plots: [Plot],
+  stratum: Str,
+  drops: [Drop],
+) {
+  require plan.lists_stratum(ids, plots, stratum)
+  require every drop in drops { reasons.get(drop.id) == drop.reason }
+  require every id, _ in reasons {
+    any drop in drops { drop.id == id }
+  }
+
+  require listed.strictly_sorted((a, b) => ranking.precedes(key, a.id, b.id))
+  require every drop in listed { ids.has(drop.id) and reasons.get(drop.id) == drop.reason }
+  require every id in ids {
+    if reasons.has(id) {
+      any drop in listed { drop.id == id }
+    }
+  }
+
+  claim lists_drops(key, listed, plots, stratum, drops)
+
+  prove every drop in drops {
+    if is_in_stratum(plots, stratum, drop.id) { ids.has(drop.id) }
+  }
 }
