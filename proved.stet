@@ -3,11 +3,15 @@
 // The same line in quadrat.stet doesn't reach this file, which nothing imports.
 must be proved
 
+part proofs/drops
+
 import sha256
 import ./keys { Commitment, SurveyKey }
 import ./names
 import ./plan { Plot, Quota }
-import ./quadrat { rank, select }
+import ./quadrat { rank, reserves, revised_selection, select }
+import ./ranking
+import ./revision { Drop, is_dropped, undropped }
 import ./rules
 
 // Reordering the plots or the quotas changes neither whether they're accepted nor what's selected.
@@ -57,6 +61,150 @@ pub proof fn padding_hides_no_repeat(key: SurveyKey, plots: [Plot], quotas: [Quo
   }
 }
 
+// A team can't steer its selection by how many reserves it asks for.
+pub proof fn reserves_leave_selection(
+  key: SurveyKey,
+  plots: [Plot],
+  quotas: [Quota],
+  others: [Quota],
+) {
+  require others.size == quotas.size
+  require every at, quota in quotas {
+    others[at].stratum == quota.stratum and others[at].count == quota.count
+  }
+
+  claim if select(key, plots, quotas) returns a and select(key, plots, others) returns b { a == b }
+
+  if select(key, plots, quotas) returns a and select(key, plots, others) returns b {
+    only_one_selection(key, plots, quotas, a, b)
+  }
+}
+
+// A team that has dropped nothing has its first selection.
+pub proof fn no_drops_change_nothing(key: SurveyKey, plots: [Plot], quotas: [Quota]) {
+  claim revision.are_valid(key, plots, quotas, [])
+  claim if select(key, plots, quotas) returns a
+      and revised_selection(key, plots, quotas, []) returns b {
+    a == b
+  }
+
+  if select(key, plots, quotas) returns a and revised_selection(key, plots, quotas, []) returns b {
+    only_one_selection(key, plots, quotas, a, b)
+  }
+}
+
+// Reordering any of the lists changes neither whether the drops are accepted nor what's selected.
+pub proof fn order_is_ignored_after_drops(
+  key: SurveyKey,
+  plots: [Plot],
+  quotas: [Quota],
+  drops: [Drop],
+  other_plots: [Plot],
+  other_quotas: [Quota],
+  other_drops: [Drop],
+) {
+  require is_permutation(plots, other_plots), is_permutation(quotas, other_quotas)
+  require is_permutation(drops, other_drops)
+  claim revision.are_valid(key, plots, quotas, drops)
+    == revision.are_valid(key, other_plots, other_quotas, other_drops)
+  claim if revised_selection(key, plots, quotas, drops) returns a
+      and revised_selection(key, other_plots, other_quotas, other_drops) returns b {
+    a == b
+  }
+
+  same_plots_left(plots, drops, other_plots, other_drops)
+  prove every quota in quotas {
+    revision.fit_quota(key, plots, quota, drops)
+      == revision.fit_quota(key, other_plots, quota, other_drops)
+  } by {
+    same_fit(key, quota, plots, drops, other_plots, other_drops)
+  }
+
+  prove revision.are_well_formed(plots, drops) == revision.are_well_formed(other_plots, other_drops)
+
+  if revised_selection(key, plots, quotas, drops) returns a
+      and revised_selection(key, other_plots, other_quotas, other_drops) returns b {
+    only_one_selection(key, undropped(plots, drops), quotas, a, b)
+  }
+}
+
+// A reviewer who checks a revised selection with `rank` never finds a plot that was jumped over.
+pub proof fn no_plot_jumps_the_queue(
+  key: SurveyKey,
+  plots: [Plot],
+  quotas: [Quota],
+  drops: [Drop],
+  taken: Plot,
+  earlier: Plot,
+) {
+  require plots.has(earlier), earlier.stratum == taken.stratum
+  require (rank(key, earlier.id), earlier.id) < (rank(key, taken.id), taken.id)
+  claim if revised_selection(key, plots, quotas, drops) returns chosen and chosen.has(taken) {
+    chosen.has(earlier) or any drop in drops { drop.id == earlier.id }
+  }
+}
+
+// No drops can reach a plot beyond the published reserves.
+pub proof fn only_reserves_come_in(
+  key: SurveyKey,
+  plots: [Plot],
+  quotas: [Quota],
+  drops: [Drop],
+  plot: Plot,
+) {
+  claim if select(key, plots, quotas) returns first
+      and reserves(key, plots, quotas) returns waiting
+      and revised_selection(key, plots, quotas, drops) returns chosen
+      and chosen.has(plot) {
+    first.has(plot) != waiting.has(plot)
+  }
+
+  if select(key, plots, quotas) returns first
+      and revised_selection(key, plots, quotas, drops) returns chosen
+      and chosen.has(plot)
+      and quotas.first_where(each => each.stratum == plot.stratum) is some(quota) {
+    chosen_by_place(key, plots, quota, first, plot)
+    chosen_by_place(key, undropped(plots, drops), quota, chosen, plot)
+    place_after_drops(key, plots, drops, plot)
+  }
+}
+
+// One more drop takes out just that plot and brings in just one, from the same stratum.
+pub proof fn no_visit_is_wasted(
+  key: SurveyKey,
+  plots: [Plot],
+  quotas: [Quota],
+  drops: [Drop],
+  more: [Drop],
+  drop: Drop,
+  lost: Plot,
+) {
+  require more == drops + [drop], plots.has(lost), lost.id == drop.id
+  claim if revised_selection(key, plots, quotas, drops) returns before
+      and revised_selection(key, plots, quotas, more) returns after {
+    swaps_one(before, after, lost)
+  }
+
+  if revised_selection(key, plots, quotas, drops) returns before
+      and revised_selection(key, plots, quotas, more) returns after
+      and quotas.first_where(each => each.stratum == lost.stratum) is some(quota) {
+    left = undropped(plots, drops)
+    fewer = undropped(plots, more)
+    prove not is_dropped(drops, lost.id)
+    one_fewer_left(plots, drops, more, drop, lost)
+    prove not revision.is_dropped_early(key, plots, quota, more, lost)
+    one_plot_swapped(key, left, fewer, quotas, quota, before, after, lost)
+  }
+}
+
+// Whether `lost` is the only plot to go, and just one comes in, from its stratum.
+spec fn swaps_one(before: [Plot], after: [Plot], lost: Plot) -> Bool {
+  before.has(lost)
+    and (every plot in before { after.has(plot) == (plot != lost) })
+    and after.count(plot => not before.has(plot)) == 1
+    and every plot in after { before.has(plot) or plot.stratum == lost.stratum }
+}
+
 // A reviewer who reads the published text gets the team's own key and commitment.
 pub proof fn published_text_reads_back(key: SurveyKey, commitment: Commitment) {
   claim SurveyKey.from_hex(key.reveal_hex()) == key
@@ -75,9 +223,15 @@ spec fn is_selection(key: SurveyKey, plots: [Plot], quotas: [Quota], chosen: [Pl
     and rules.is_in_order(key, chosen)
 }
 
+spec fn have_quotas(plots: [Plot], quotas: [Quota]) -> Bool {
+  every plot in plots {
+    any quota in quotas { quota.stratum == plot.stratum }
+  }
+}
+
 // The rules leave no freedom, so any program that keeps them selects the same plots.
 proof fn only_one_selection(key: SurveyKey, plots: [Plot], quotas: [Quota], a: [Plot], b: [Plot]) {
-  require plan.is_valid(plots, quotas)
+  require have_quotas(plots, quotas)
   require is_selection(key, plots, quotas, a), is_selection(key, plots, quotas, b)
   claim a == b
 
@@ -95,7 +249,7 @@ proof fn chosen_by_both(
   b: [Plot],
   plot: Plot,
 ) {
-  require plan.is_valid(plots, quotas), a.has(plot)
+  require have_quotas(plots, quotas), a.has(plot)
   require is_selection(key, plots, quotas, a), is_selection(key, plots, quotas, b)
   claim b.has(plot)
 
