@@ -12,9 +12,14 @@ test "a season under a known key" {
     "  visit S2 (slope)",
     "  visit W2 (wetland)",
     "  visit W1 (wetland)",
+    "  keep S1 in reserve (slope)",
+    "  keep W4 in reserve (wetland)",
+    "W2 is flooded, so the team visits M3, M1, S2, W1, W4",
     "After the survey, it reveals 000102030405060708090a0b0c0d0e0f",
     "An honest report: confirmed",
+    "  wetland: dropped W2 (flooded), and surveyed W4",
     "One that skips a plot: plot M3 is selected, but wasn't reported",
+    "One that hides the drop: plot W4 was reported, but the key doesn't select it",
   ]
 }
 
