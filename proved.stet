@@ -120,8 +120,6 @@ pub proof fn order_is_ignored_after_drops(
     same_fit(key, quota, plots, drops, other_plots, other_drops)
   }
 
-  prove revision.are_well_formed(plots, drops) == revision.are_well_formed(other_plots, other_drops)
-
   if revised_selection(key, plots, quotas, drops) returns a
       and revised_selection(key, other_plots, other_quotas, other_drops) returns b {
     only_one_selection(key, undropped(plots, drops), quotas, a, b)

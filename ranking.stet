@@ -76,7 +76,6 @@ pub fn too_late(key: SurveyKey, ids: [Str], others: [Str], count: Size) -> Str? 
 
   // The last in rank has the most before it, so it's the only one to try.
   last = try ids.max_by(id => (rank(key, id), id))
-  prove every id in ids { place(key, others, id) <= place(key, others, last) }
   limit = (rank(key, last), last)
   if others.count(id => (rank(key, id), id) < limit) >= count { last } else { none }
 }

@@ -155,7 +155,6 @@ pub fn ids_left(key: SurveyKey, plots: [Plot], quotas: [Quota], drops: [Drop]) -
     invariant every done in quotas[..at] { fit_quota(key, plots, done, drops) }
 
     kept = left_in_stratum(key, groups[at], quota, dropped, proof_only(plots), proof_only(drops))
-    prove quota.count <= kept.size
     left.push(kept)
   }
 
@@ -240,13 +239,9 @@ proof fn split_by_drops(ids: [Str], plots: [Plot], stratum: Str, drops: [Drop], 
 
   own = plots.filter(plot => plot.stratum == stratum)
   prove ids.filter(id => dropped.has(id)).size == own.count(plot => dropped.has(plot.id))
-  prove own.count(plot => dropped.has(plot.id)) == own.count(plot => is_dropped(drops, plot.id))
   filter_ids(ids, own, id => not dropped.has(id))
-  kept = own.filter(plot => not dropped.has(plot.id))
-  prove identical(ids.filter(id => not dropped.has(id)), kept.map(plot => plot.id[..]))
   filter_same(own, plot => not dropped.has(plot.id), plot => not is_dropped(drops, plot.id))
   filters_commute(plots, plot => plot.stratum == stratum, plot => not is_dropped(drops, plot.id))
-  prove identical(kept, undropped(plots, drops).filter(plot => plot.stratum == stratum))
 }
 
 proof fn filter_ids(ids: [Str], plots: [Plot], keep: fn(Str) -> Bool) {

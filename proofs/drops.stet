@@ -28,13 +28,6 @@ proof fn place_after_drops(key: SurveyKey, plots: [Plot], drops: [Drop], plot: P
 proof fn same_plots_left(plots: [Plot], drops: [Drop], other_plots: [Plot], other_drops: [Drop]) {
   require is_permutation(plots, other_plots), is_permutation(drops, other_drops)
   claim is_permutation(undropped(plots, drops), undropped(other_plots, other_drops))
-
-  filter_same(
-    other_plots,
-    plot => not is_dropped(drops, plot.id),
-    plot => not is_dropped(other_drops, plot.id),
-  )
-  permutation_filter(plots, other_plots, plot => not is_dropped(drops, plot.id))
 }
 
 proof fn same_fit(
@@ -65,15 +58,6 @@ proof fn one_fewer_left(plots: [Plot], drops: [Drop], more: [Drop], drop: Drop, 
     plots.all_distinct(plot => plot.id)
   claim undropped(plots, more) == undropped(plots, drops).filter(plot => plot != lost)
 
-  prove every plot in plots {
-    is_dropped(more, plot.id) == (is_dropped(drops, plot.id) or plot == lost)
-  }
-
-  filter_same(
-    plots,
-    plot => not is_dropped(more, plot.id),
-    plot => not is_dropped(drops, plot.id) and plot != lost,
-  )
   filter_twice(plots, plot => not is_dropped(drops, plot.id), plot => plot != lost)
 }
 
@@ -105,7 +89,6 @@ proof fn one_plot_swapped(
     (if before.has(plot) { after.has(plot) })
       and (if after.has(plot) and plot.stratum != lost.stratum { before.has(plot) })
   } by {
-    place_without(key, plots, fewer, lost, plot)
     if quotas.first_where(each => each.stratum == plot.stratum) is some(own) {
       chosen_by_place(key, plots, own, before, plot)
       chosen_by_place(key, fewer, own, after, plot)
@@ -138,13 +121,7 @@ proof fn one_comes_in(before: [Plot], after: [Plot], lost: Plot) {
   stayed = after.filter(plot => plot.stratum == lost.stratum and before.has(plot))
   pigeonhole(stayed + [lost], plot => plot, were)
   pigeonhole(were, plot => plot, stayed + [lost])
-  prove stayed.size + 1 == were.size
   count_splits(after, plot => plot.stratum == lost.stratum, plot => before.has(plot))
-  count_same(
-    after,
-    plot => not before.has(plot),
-    plot => plot.stratum == lost.stratum and not before.has(plot),
-  )
 }
 
 proof fn count_splits<T: Exact>(xs: [T], f: fn(T) -> Bool, g: fn(T) -> Bool) {
