@@ -16,15 +16,16 @@
    isn't at fault. Faults come in this order: the key, the plan, the drops, the report.
 9. A key or a commitment reads back from its published text, and only hex digits are accepted.
 10. A key has no text form but `reveal_hex`.
-11. No identifier, stratum name or reason for a drop can rewrite an error's text on a reviewer's screen.
+11. No identifier, stratum name or reason for a drop can rewrite an error's text on a reviewer's
+    screen.
 12. A plan with a bad name, as README.md defines it, is always refused, and a good name is never
     blamed as bad.
 13. A plan that's accepted keeps its plots, their order and its verdict in an audit, in every later
     version. So the list of hidden characters never changes.
 14. Reserves never change the selection.
 15. No stratum drops more plots than its published reserves, and no plot is dropped before its turn.
-16. One more accepted drop takes out just that plot and brings in just one, from the same stratum, so
-    no visit that's already made is wasted.
+16. One more accepted drop takes out just that plot and brings in just one, from the same stratum,
+    so no visit that's already made is wasted.
 17. An audit that passes shows the reviewer every drop with its reason, and every reserve that was
     surveyed.
 
@@ -32,7 +33,8 @@
 - Identifiers and stratum names are compared byte for byte, with no trimming or case folding, so
   "W1" and "w1" are two plots, and "W10" comes before "W2".
 - An identifier has to be unique across the whole list, and not only within its stratum.
-- A quota may be 0, which is how to leave a stratum out. A stratum with no plots may have that quota.
+- A quota may be 0, which is how to leave a stratum out. A stratum with no plots may have that
+  quota.
 - A plot that couldn't be reached can only be replaced by dropping it, which brings in its stratum's
   next reserve. An audit allows no other substitute.
 - A stratum whose quota is 0 may have reserves, but their turn never comes.
@@ -41,5 +43,5 @@
   one from the other calls.
 - Drops with several faults are refused for just one of them, which can depend on their order.
 - An error's text gives a plain name such as W1 as it is, and any other in quotes, with quotes,
-  backslashes and control characters as `\xhh`. It cuts a name off after 1,000 bytes. The error itself
-  holds the exact name.
+  backslashes and control characters as `\xhh`. It cuts a name off after 1,000 bytes. The error
+  itself holds the exact name.

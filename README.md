@@ -4,16 +4,17 @@ a team publishes its plot list, a quota for each stratum and a commitment to a s
 package ranks each plot by a hash of its identifier under that key, and takes the lowest in each
 stratum. After the survey the team reveals the key, and a reviewer reruns the selection.
 
-**Have someone independent draw the key, once the plots, their strata and the quotas are published.**
-An audit shows that the key wasn't changed. It can't show that the team didn't try many keys before
-it committed to one, or adjust its plan to suit a key that it already knew. The package accepts any
-key, and the commitment covers only the key, so a reviewer has to use the plan as it was published.
+**Have someone independent draw the key, once the plots, their strata, the quotas and the numbers of
+reserves are published.** An audit shows that the key wasn't changed. It can't show that the team
+didn't try many keys before it committed to one, or adjust its plan to suit a key that it already
+knew. The package accepts any key, and the commitment covers only the key, so a reviewer has to use
+the plan as it was published.
 
 ## Using it
 Add it with `stet add PATH/TO/THIS/FOLDER survey/quadrat`.
 
 ```stet
-import survey/quadrat { Plot, Quota, SurveyKey }
+import survey/quadrat { Drop, Plot, Quota, SurveyKey }
 
 fn main() {
   plots = [
@@ -23,7 +24,10 @@ fn main() {
     Plot { id: "S2", stratum: "slope" },
   ]
 
-  quotas = [Quota { stratum: "wetland", count: 1 }, Quota { stratum: "slope", count: 1 }]
+  quotas = [
+    Quota { stratum: "wetland", count: 1, reserves: 1 },
+    Quota { stratum: "slope", count: 1 },
+  ]
 
   // Before the season, once the plan is published, someone independent draws the key. Publish the
   // commitment, and keep `key.reveal_hex()` somewhere safe.
@@ -34,22 +38,59 @@ fn main() {
   chosen = quadrat.select(key, plots, quotas)
   for plot in chosen { Console.line("visit {plot.id} ({plot.stratum})") }
 
-  // After the survey: reveal the key. The audit fails if anything doesn't match.
+  // The wetland's plot turns out to be flooded, so its reserve comes in.
+  drops = [Drop { id: chosen[1].id, reason: "flooded" }]
+  visited = quadrat.revised_selection(key, plots, quotas, drops).map(plot => plot.id)
+
+  // After the survey: reveal the key and the drops. The audit fails if anything doesn't match, and
+  // otherwise returns the replacements, whose reasons the reviewer has to judge.
   Console.print("key {key.reveal_hex()}")
-  quadrat.audit(key, commitment, plots, quotas, chosen.map(plot => plot.id))
+  for each in quadrat.audit_with_drops(key, commitment, plots, quotas, drops, visited) {
+    for drop in each.dropped { Console.line("dropped {drop.id} ({drop.reason})") }
+    for id in each.surveyed { Console.line("surveyed the reserve {id}") }
+  }
 }
 ```
 
 | Call | What it does |
 |-|-|
-| `check_plan(plots, quotas)` | Checks a plan before it's published, with no key. It fails with a `PlanError` if a name is bad, a quota is larger than its stratum, a plot is listed twice, or a stratum has no quota or several. |
+| `check_plan(plots, quotas)` | Checks a plan before it's published, with no key. It fails with a `PlanError` if a name is bad, a quota is larger than its stratum (alone or with its reserves), a plot is listed twice, or a stratum has no quota or several. |
 | `select(key, plots, quotas)` | Rejects the same plans, and returns the chosen plots by stratum name and then from the lowest rank up. |
 | `audit(key, commitment, plots, quotas, reported)` | Confirms the key and the reported identifiers, in any order. It fails with the first `Discrepancy` that it finds, or a `PlanError`. |
+| `reserves(key, plots, quotas)` | Returns the reserves, by stratum name and then in the order that they'd be used. |
+| `revised_selection(key, plots, quotas, drops)` | Returns each stratum's lowest-ranked plots that aren't dropped, as many as its quota, in `select`'s order. It fails with a `PlanError` or a `DropError`. |
+| `audit_with_drops(key, commitment, plots, quotas, drops, reported)` | Audits a report against the revised selection, and returns a `Replacement` for each stratum that has a drop. It blames the key first, then the plan, the drops and the report. |
 | `rank(key, id)` | Returns one plot's rank. |
 | `SurveyKey.from_hex(text)`, `Commitment.from_hex(text)` | Read what a team published, or return none. |
 
 Use a new key for each survey. `stet run demo/main.stet` shows a whole season, with a reviewer who
-has only the published text. Choosing 10,000 of a million plots takes about 0.1 s on one core.
+has only the published text. Choosing 10,000 of a million plots takes about 0.1 s on one core, and
+auditing 400,000 drops among them about 1 s.
+
+## Reserves and drops
+A quota's `reserves` are how many of its stratum's plots may be replaced, which is 0 unless it's
+given. The reserves are that many plots, the next in rank after the selection, and they never change
+it. Every call refuses a plan whose quota and reserves together exceed the stratum, with
+`:too_many_reserves`. A quota that's too large by itself gets `:quota_too_large`.
+
+A team that can't reach a plot drops it with a reason, and its stratum's next reserve comes in. That
+one can be dropped too. Pass all the drops so far, in any order. They're refused with a `DropError`:
+
+| Case | When |
+|-|-|
+| `:not_listed(id)` | The identifier isn't on the plot list, byte for byte. |
+| `:dropped_twice(id)` | The plot is dropped more than once. |
+| `:bad_reason(BadReason { drop, flaw })` | The reason is bad by the rule for names, below. |
+| `:turn_never_came(id)` | The undropped plots that rank before it already fill the quota. |
+| `:too_many_drops(Excess { quota, dropped })` | More of a stratum's plots are dropped than it has reserves. Strata never share reserves. |
+
+An audit calls a plot that's both dropped and reported `:dropped_and_reported`. One that passes
+returns `Replacement { stratum, dropped, surveyed }` by stratum name, with the drops and the
+reserves that were surveyed, both in rank order.
+
+**No audit can tell whether a reason is true, and the team knows which reserve is next.** So it
+could drop a plot just because it prefers that reserve. A plan should allow few reserves, and a
+reviewer has to judge each reason.
 
 ## Names
 A printed list has to show all of each name, or one plot could be listed twice, and a reviewer who
@@ -62,8 +103,8 @@ a quota, is bad if:
   3164, FE00–FE0F, FEFF, FFA0, FFF0–FFF8, 1BCA0–1BCA3, 1D173–1D17A, E0000–E0FFF. The list is fixed,
   so that a plan that's accepted now can still be audited years later.
 
-`check_plan`, `select` and `audit` refuse a plan that has a bad name, even in a stratum whose quota
-is 0. They fail with `:bad_name(BadName { kind, name, flaw })`, whose text reads like
+Every call that takes a plan refuses one that has a bad name, even in a stratum whose quota is 0. It
+fails with `:bad_name(BadName { kind, name, flaw })`, whose text reads like
 `stratum "fen\x09" has the hidden character U+0009 in its name`. Nothing is trimmed or changed for
 you. The rule doesn't apply to `rank`, or to the identifiers in a report.
 
@@ -75,6 +116,15 @@ two ways. Names are compared byte for byte, so those stay different names.
 - A plot's **rank** is SipHash-2-4 of its identifier's UTF-8 bytes under the key, as an unsigned
   64-bit number. A tool that gives the hash as 8 bytes, as OpenSSL does, gives it little-endian.
 - In each stratum, sort by rank and then by the identifier's bytes, and take the first `count`.
+- The next `reserves` plots in that order are the stratum's **reserves**.
+- To check a **replacement**, go down that order, skipping the dropped plots, until you have
+  `count`. The report has to name just those. Each of the stratum's drops has to be a plot that you
+  skipped on the way, listed once and with a good reason, and there can't be more of them than
+  `reserves`.
+
+For example, under the key 000102030405060708090a0b0c0d0e0f, the plots W1 to W6 rank W2, W1, W4, W5,
+W6, W3. With a quota of 2 and 3 reserves, the selection is W2 and W1. If W1 and W4 are dropped, the
+team surveys W2 and W5. It can't drop W4 alone, since W2 and W1 fill the quota before W4's turn.
 
 ## What's proved
 For every key, plot list and set of quotas, as long as the call doesn't run out of room:
@@ -82,8 +132,8 @@ For every key, plot list and set of quotas, as long as the call doesn't run out 
 - A plan is accepted exactly when it has none of the faults listed for `check_plan`. So a quota
   larger than its stratum is rejected, and no plots are returned.
 - A rejected plan really has the fault that its `PlanError` gives, in the plot or the stratum that
-  it names. For a quota that's too large, the count of available plots is right too. For a bad
-  name, so is the reason.
+  it names. For a quota that's too large or has too many reserves, the count of available plots is
+  right too. For a bad name, so is the reason.
 - A plan is refused for a bad name exactly when it has one, whatever its other faults. In an audit,
   only a wrong key comes before that.
 - Each stratum yields exactly its quota.
@@ -93,27 +143,50 @@ For every key, plot list and set of quotas, as long as the call doesn't run out 
   identifier. That's the rank that `rank` returns, which is the SipHash of the whole identifier.
 - Reordering the plots or the quotas changes neither whether they're accepted nor which plots are
   returned, or in what order.
-- An audit passes exactly when the plan is accepted, the key's SHA-256 is the commitment, and the
+- `audit` passes exactly when the plan is accepted, the key's SHA-256 is the commitment, and the
   report names each selected plot once and nothing else.
 - An audit blames the key exactly when its SHA-256 isn't the commitment. A plot that it blames
   really was reported twice, reported but not selected, or selected but not reported, as it says.
 - `key.commitment()` is the key's SHA-256.
 - `from_hex` accepts exactly 32 hex digits for a key, or 64 for a commitment, in either case and
-  with nothing else. Both are written in lowercase, two digits for each byte, and read back the same.
+  with nothing else. Both are written in lowercase, two digits for each byte, and read back the
+  same.
+
+For reserves and any list of drops, on the same terms:
+- The reserves are exactly the plots that rank next after each stratum's quota, by stratum name and
+  then by rank. Their number doesn't change the selection of an accepted plan, and with no drops the
+  revised selection is that selection.
+- The drops for an accepted plan are refused exactly when they have one of the five faults above.
+  The fault that's given is true, and so are its numbers. So no stratum drops more than its
+  reserves.
+- After drops, each stratum yields exactly its quota, and no plot is selected twice, outside its
+  stratum or after it's dropped. The plots are in the usual order.
+- A plot comes in only if it's one of the reserves, and every plot before it in its stratum is
+  selected or dropped.
+- One more accepted drop takes out just that plot, and brings in just one, from the same stratum.
+- Reordering the plots, the quotas or the drops changes neither whether they're accepted nor the
+  revised selection.
+- `audit_with_drops` passes exactly when the key is the committed one, the plan and the drops are
+  accepted, and the report names each plot of the revised selection once and nothing else. It blames
+  the first of those four that's wrong. What it says of a plot is true, and it never calls a dropped
+  plot unselected.
+- An audit that passes returns each stratum that has a drop, by name, with just its drops and their
+  reasons, and just its reserves that were reported, both in rank order.
 
 ## What's only tested
 - That the package's list of hidden characters is the one above. The proofs take the list as given,
   and a test compares it with Unicode's tables at every code point.
-- The wording of errors, and that it's safe to print whatever names a team chose. The proofs stop at
-  the `PlanError` or the `Discrepancy`.
+- The wording of errors, and that it's safe to print whatever names and reasons a team chose. The
+  proofs stop at the `PlanError`, the `DropError` or the `Discrepancy`.
 - That the hashes match other programs' (OpenSSL and Python), on a few known values. The proofs take
   Stet's `siphash` and `sha256` as given, and rely on the claims of its libraries.
 - That each plot is about equally likely to be chosen, over 1,000 keys.
 - That a program which prints, logs or JSON-encodes a key, or reads its bytes, doesn't compile.
-- That a million plots can be selected from and audited. No test puts a figure on the speed.
+- That a million plots can be selected from and audited, with or without drops. No test puts a
+  figure on the speed.
 
-When a plan or a report has several faults, the proofs don't say which one is given, except that a
-wrong key comes first, and then a bad name.
+When a plan, the drops or a report have several faults, the proofs don't say which one is given,
+except that a plan's bad name comes before its other faults.
 
 That nobody can predict ranks without the key, or find a second key for a commitment, rests on
 SipHash and SHA-256. Stet's versions of those haven't been reviewed by a cryptographer.
