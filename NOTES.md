@@ -1,5 +1,13 @@
 # Notes
 
+## Open questions
+- **What should forgiving case do for a plan that lists both "W1" and "w1"?** The ticket on letter
+  case doesn't say. Such a plan is accepted today, so it can't be refused (rule 13), and its two
+  plots can't be merged or guessed between (rules 6 and 8). For now, an identifier that's on the
+  list exactly is that plot. One that isn't, and fits several, as "ab" fits "Ab" and "aB", names no
+  plot, even if just one of them is selected. It gets `:not_selected` or `:not_listed`, since a new
+  fault would make callers edit their matches. The plan's other plots are forgiven as usual.
+
 ## Rules that must always hold
 1. Each stratum yields exactly its quota of plots, after drops too.
 2. A quota that's larger than its stratum, alone or with its reserves, is rejected before any plot
@@ -28,10 +36,17 @@
     so no visit that's already made is wasted.
 17. An audit that passes shows the reviewer every drop with its reason, and every reserve that was
     surveyed.
+18. Forgiving case never changes a plot's rank, which comes from its identifier as it's listed.
+19. A program that doesn't ask for case to be forgiven gets exact matching, and needs no edit.
+20. Forgiving case never takes one listed plot for another, so drops and reports that pass without
+    it pass with it, with the same answer.
 
 ## Other rules
-- Identifiers and stratum names are compared byte for byte, with no trimming or case folding, so
-  "W1" and "w1" are two plots, and "W10" comes before "W2".
+- A plan's identifiers and stratum names are compared byte for byte, with no trimming or case
+  folding, so "W1" and "w1" are two plots, and "W10" comes before "W2".
+- An identifier in a report or a drop is compared the same way, unless the caller asks for case to
+  be forgiven. Then it may differ from its plot's in the case of A to Z, and counts as that plot.
+  Results and faults spell a plot as it's listed, and an identifier that names none as it was given.
 - An identifier has to be unique across the whole list, and not only within its stratum.
 - A quota may be 0, which is how to leave a stratum out. A stratum with no plots may have that
   quota.
