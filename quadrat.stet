@@ -17,6 +17,7 @@ import ./replacements
 import ./report
 import ./revision
 import ./rules
+import ./spelling
 
 pub type SurveyKey = keys.SurveyKey
 pub type Commitment = keys.Commitment
@@ -33,6 +34,7 @@ pub type BadReason = revision.BadReason
 pub type Excess = revision.Excess
 pub type Replacement = replacements.Replacement
 pub type Discrepancy = report.Discrepancy
+pub type LetterCase = spelling.LetterCase
 
 // Fails just when `select` would. It needs no key, so a plan can be checked before it's published.
 pub fn check_plan(plots: [Plot], quotas: [Quota]) fails PlanError {
@@ -127,33 +129,36 @@ pub fn revised_selection(
 
 // Confirms that the revealed key is the one that was committed to, and that `reported` has the
 // identifiers of just the plots that it selects, in any order. The commitment, the plots and the
-// quotas have to be those that were published before the season.
+// quotas have to be those that were published before the season. If `letter_case` is `:forgiven`,
+// a reported identifier may differ from its plot's in the case of the letters A to Z.
 pub fn audit(
   key: SurveyKey,
   commitment: Commitment,
   plots: [Plot],
   quotas: [Quota],
   reported: [Text],
+  letter_case: LetterCase = :exact,
 ) fails PlanError | Discrepancy {
   spec is_committed_key = commitment.digest == sha256.sha256(key.bytes)
+  spec visited = spelling.report_as_read(plots, reported, letter_case)
 
   claim never panics
   claim terminates
   claim if succeeds { is_committed_key and plan.is_valid(plots, quotas) }
   claim if succeeds {
-    select(key, plots, quotas) returns chosen and report.names_exactly(reported, chosen)
+    select(key, plots, quotas) returns chosen and report.names_exactly(visited, chosen)
   }
 
   // An honest survey always passes.
   claim if is_committed_key and select(key, plots, quotas) returns chosen {
-    if report.names_exactly(reported, chosen) { succeeds }
+    if report.names_exactly(visited, chosen) { succeeds }
   }
 
   // A team is never blamed for what it didn't do.
   claim (fails Discrepancy(:wrong_key)) == not is_committed_key
   claim if fails PlanError(fault) { plan.has_fault(plots, quotas, fault) }
   claim if is_committed_key and fails Discrepancy(fault) {
-    select(key, plots, quotas) returns chosen and report.has_fault(reported, chosen, [], fault)
+    select(key, plots, quotas) returns chosen and report.has_fault(visited, chosen, [], fault)
   }
 
   // Only a wrong key comes before a bad name.
@@ -161,7 +166,11 @@ pub fn audit(
     == (is_committed_key and not plan.has_good_names(plots, quotas))
 
   if key.commitment() != commitment { fail Discrepancy.wrong_key }
-  report.compare(reported, select(key, plots, quotas), [])
+  chosen = select(key, plots, quotas)
+  match letter_case {
+    :exact => report.compare(reported, chosen, [])
+    :forgiven => report.compare(spelling.respell_report(plots, reported), chosen, [])
+  }
 }
 
 // Audits a season in which the team dropped plots, so `reported` has to match the revised

@@ -658,3 +658,64 @@ test "each accepted drop swaps just that plot for one of its stratum" (
     before = after
   }
 }
+
+// Audits a season that has no drops, with case forgiven.
+fn forgiving(plan: Plan, reported: [Text], key: SurveyKey = known_key) -> Text {
+  Plan { plots, quotas } = plan
+  audit(key, known_key.commitment(), plots, quotas, reported, :forgiven) catch e { return "{e}" }
+  "confirmed"
+}
+
+fn small_letters() -> Plan {
+  var plan = wetland_plan(["w1", "w2", "w3", "w4", "w5", "w6"], 2)
+  plan.quotas[0].reserves = 1
+  plan
+}
+
+fn pond() -> Plan { wetland_plan(["Étang-k[1]"], 1) }
+
+test forgiving {
+  season(), ["w1", "s4", "W2"]       => "confirmed"
+  season(), ["s4", "w2", "w1", "W1"] => "plot W1 was reported more than once"
+  season(), ["s4", "w2", "w1", "w3"] => "plot W3 was reported, but the key doesn't select it"
+  season(), ["s4", "w2", "w1", "w9"] => "plot w9 was reported, but the key doesn't select it"
+  season(), ["s4", "w2"]             => "plot W1 is selected, but wasn't reported"
+  small_letters(), ["W4", "W6"]      => "confirmed"
+  pond(), ["ÉTANG-K[1]"]             => "confirmed"
+}
+
+test "nothing but the case of A to Z is forgiven in a report" {
+  id = each("étang-k[1]", "Étang-k\{1}", "Étang-\u{212a}[1]", "Étang-k[1] ")
+  expect forgiving(pond(), [id]) == "{Discrepancy.not_selected(id)}"
+}
+
+test "a report's case isn't forgiven unless the caller asks" {
+  Plan { plots, quotas } = season()
+  reported: List<Text> = ["w1", "s4", "W2"]
+  expect audit(known_key, known_key.commitment(), plots, quotas, reported) fails Discrepancy(found)
+    and found == :not_selected("w1")
+  expect audit_plan(season(), [], reported) fails Discrepancy(found)
+    and found == :not_selected("w1")
+}
+
+test "a wrong key still comes first when case is forgiven" {
+  ending: List<Text> = each(["w1", "W1"], ["w1", "w3"], ["w1", "w9"], [])
+  expect forgiving(season(spare: each(3, 5)), ["s4", "w2"] + ending, keys.SurveyKey {
+    bytes: [0; 16],
+  }) == "the revealed key isn't the one that was committed to"
+}
+
+// W1 ranks before w1.
+test "a plot never stands in for another that differs only by case" {
+  ids: List<Str> = each(["W1", "w1"], ["w1", "W1"])
+  expect forgiving(wetland_plan(ids, 1), ["W1"]) == "confirmed"
+  expect forgiving(wetland_plan(ids, 1), ["w1"]) == "{Discrepancy.not_selected("w1")}"
+  expect forgiving(wetland_plan(ids, 2), ["w1", "W1"]) == "confirmed"
+  expect forgiving(wetland_plan(ids, 2), ["w1", "w1"]) == "plot w1 was reported more than once"
+  expect forgiving(wetland_plan(ids, 2), ["W1"]) == "plot w1 is selected, but wasn't reported"
+}
+
+test "a reported identifier that fits several plots names none, even if just one is selected" {
+  plan = wetland_plan(["Ab", "aB"], each(1, 2))
+  expect forgiving(plan, ["ab"]) == "plot ab was reported, but the key doesn't select it"
+}
