@@ -97,20 +97,24 @@ pub fn reserves(key: SurveyKey, plots: [Plot], quotas: [Quota]) -> List<Plot> fa
 }
 
 // Returns each stratum's lowest-ranked plots that aren't dropped, as many as its quota, in the same
-// order as `select`. `drops` are all of the season's drops so far, in any order.
+// order as `select`. `drops` are all of the season's drops so far, in any order. If `letter_case`
+// is `:forgiven`, a drop's identifier may differ from its plot's in the case of the letters A to Z.
 pub fn revised_selection(
   key: SurveyKey,
   plots: [Plot],
   quotas: [Quota],
   drops: [Drop],
+  letter_case: LetterCase = :exact,
 ) -> List<Plot> fails PlanError | DropError {
-  spec left = revision.undropped(plots, drops)
+  spec dropped = spelling.drops_as_read(plots, drops, letter_case)
+  spec left = revision.undropped(plots, dropped)
 
   claim never panics
   claim terminates
-  claim succeeds == (plan.is_valid(plots, quotas) and revision.are_valid(key, plots, quotas, drops))
+  claim succeeds
+    == (plan.is_valid(plots, quotas) and revision.are_valid(key, plots, quotas, dropped))
   claim if fails PlanError(fault) { plan.has_fault(plots, quotas, fault) }
-  claim if fails DropError(fault) { revision.has_fault(key, plots, quotas, drops, fault) }
+  claim if fails DropError(fault) { revision.has_fault(key, plots, quotas, dropped, fault) }
 
   // The plan's faults come first.
   claim (fails PlanError(_)) == not plan.is_valid(plots, quotas)
@@ -122,8 +126,9 @@ pub fn revised_selection(
   claim if succeeds { rules.skips_none(key, result, left) }
   claim if succeeds { rules.is_in_order(key, result) }
 
+  lost: [Drop] = if letter_case is :exact { drops } else { spelling.respell_drops(plots, drops) }
   by_name = quotas.sorted_by(quota => quota.stratum[..])
-  groups = revision.ids_left(key, plots, by_name, drops)
+  groups = revision.ids_left(key, plots, by_name, lost)
   select_from(key, groups, by_name, proof_only(left))
 }
 
@@ -166,15 +171,18 @@ pub fn audit(
     == (is_committed_key and not plan.has_good_names(plots, quotas))
 
   if key.commitment() != commitment { fail Discrepancy.wrong_key }
-  chosen = select(key, plots, quotas)
-  match letter_case {
-    :exact => report.compare(reported, chosen, [])
-    :forgiven => report.compare(spelling.respell_report(plots, reported), chosen, [])
+  ids: [Text] = if letter_case is :exact {
+    reported
+  } else {
+    spelling.respell_report(plots, reported)
   }
+
+  report.compare(ids, select(key, plots, quotas), [])
 }
 
 // Audits a season in which the team dropped plots, so `reported` has to match the revised
 // selection. Returns the replacements in each stratum that has a drop, for the reviewer to judge.
+// `letter_case` applies to both the drops and the report.
 pub fn audit_with_drops(
   key: SurveyKey,
   commitment: Commitment,
@@ -182,34 +190,38 @@ pub fn audit_with_drops(
   quotas: [Quota],
   drops: [Drop],
   reported: [Text],
+  letter_case: LetterCase = :exact,
 ) -> List<Replacement> fails PlanError | DropError | Discrepancy {
+  spec dropped = spelling.drops_as_read(plots, drops, letter_case)
+  spec visited = spelling.report_as_read(plots, reported, letter_case)
   spec is_committed_key = commitment.digest == sha256.sha256(key.bytes)
   spec is_good_plan = plan.is_valid(plots, quotas)
-  spec are_good_drops = revision.are_valid(key, plots, quotas, drops)
+  spec are_good_drops = revision.are_valid(key, plots, quotas, dropped)
 
   claim never panics
   claim terminates
   claim if succeeds { is_committed_key and is_good_plan and are_good_drops }
   claim if succeeds {
-    revised_selection(key, plots, quotas, drops) returns chosen
-      and report.names_exactly(reported, chosen)
+    revised_selection(key, plots, quotas, drops, letter_case) returns chosen
+      and report.names_exactly(visited, chosen)
   }
 
   claim if succeeds {
-    replacements.are_right(key, result, plots, quotas, drops, reported)
+    replacements.are_right(key, result, plots, quotas, dropped, visited)
   }
 
   // An honest survey always passes.
-  claim if is_committed_key and revised_selection(key, plots, quotas, drops) returns chosen {
-    if report.names_exactly(reported, chosen) { succeeds }
+  claim if is_committed_key
+      and revised_selection(key, plots, quotas, drops, letter_case) returns chosen {
+    if report.names_exactly(visited, chosen) { succeeds }
   }
 
   // A team is never blamed for what it didn't do.
   claim if fails PlanError(fault) { plan.has_fault(plots, quotas, fault) }
-  claim if fails DropError(fault) { revision.has_fault(key, plots, quotas, drops, fault) }
+  claim if fails DropError(fault) { revision.has_fault(key, plots, quotas, dropped, fault) }
   claim if is_committed_key and fails Discrepancy(fault) {
-    revised_selection(key, plots, quotas, drops) returns chosen
-      and report.has_fault(reported, chosen, drops, fault)
+    revised_selection(key, plots, quotas, drops, letter_case) returns chosen
+      and report.has_fault(visited, chosen, dropped, fault)
   }
 
   // The key comes first, then the plan, the drops and the report.
@@ -220,8 +232,15 @@ pub fn audit_with_drops(
     == (is_committed_key and not plan.has_good_names(plots, quotas))
 
   if key.commitment() != commitment { fail Discrepancy.wrong_key }
-  report.compare(reported, revised_selection(key, plots, quotas, drops), drops)
-  replacements.list(key, plots, quotas, drops, reported)
+  lost: [Drop] = if letter_case is :exact { drops } else { spelling.respell_drops(plots, drops) }
+  ids: [Text] = if letter_case is :exact {
+    reported
+  } else {
+    spelling.respell_report(plots, reported)
+  }
+
+  report.compare(ids, revised_selection(key, plots, quotas, lost), lost)
+  replacements.list(key, plots, quotas, lost, ids)
 }
 
 // `groups` are the plots of each quota's stratum. The whole list is only there for the claims.

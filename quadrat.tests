@@ -85,10 +85,20 @@ fn expect_rejected(plan: Plan, fault: PlanError, reported: [Text] = []) {
   expect audit(known_key, known_key.commitment(), plots, quotas, reported) fails PlanError(found)
     and found == fault
   expect audit_plan(plan, drops, reported) fails PlanError(found) and found == fault
+  expect audit_forgiving(plan, drops, reported) fails PlanError(found) and found == fault
 }
 
 fn audit_plan(plan: Plan, drops: [Drop], reported: [Text]) -> List<Replacement> {
   audit_with_drops(known_key, known_key.commitment(), plan.plots, plan.quotas, drops, reported)
+}
+
+fn audit_forgiving(
+  plan: Plan,
+  drops: [Drop],
+  reported: [Text],
+  key: SurveyKey = known_key,
+) -> List<Replacement> {
+  audit_with_drops(key, known_key.commitment(), plan.plots, plan.quotas, drops, reported, :forgiven)
 }
 
 test "a rejection names the plot that's listed twice" {
@@ -659,10 +669,15 @@ test "each accepted drop swaps just that plot for one of its stratum" (
   }
 }
 
-// Audits a season that has no drops, with case forgiven.
+// Audits a season that has no drops, with case forgiven. Both audits have to agree.
 fn forgiving(plan: Plan, reported: [Text], key: SurveyKey = known_key) -> Text {
   Plan { plots, quotas } = plan
-  audit(key, known_key.commitment(), plots, quotas, reported, :forgiven) catch e { return "{e}" }
+  audit(key, known_key.commitment(), plots, quotas, reported, :forgiven) catch e {
+    expect audit_forgiving(plan, [], reported, key) fails Discrepancy(found) and "{found}" == "{e}"
+    return "{e}"
+  }
+
+  expect audit_forgiving(plan, [], reported, key) == []
   "confirmed"
 }
 
@@ -718,4 +733,68 @@ test "a plot never stands in for another that differs only by case" {
 test "a reported identifier that fits several plots names none, even if just one is selected" {
   plan = wetland_plan(["Ab", "aB"], each(1, 2))
   expect forgiving(plan, ["ab"]) == "plot ab was reported, but the key doesn't select it"
+}
+
+// Like `after_floods`, with case forgiven.
+fn forgiving_floods(plan: Plan, ids: [Str]) -> Text {
+  drops = flooded(ids)
+  chosen = revised_selection(known_key, plan.plots, plan.quotas, drops, :forgiven) catch e {
+    expect audit_forgiving(plan, drops, []) fails DropError(found) and "{found}" == "{e}"
+    return "{e}"
+  }
+
+  expect audit_forgiving(plan, drops, ids_of(chosen)) succeeds
+  ids_of(chosen).join(" ")
+}
+
+test forgiving_floods {
+  season(), ["w1", "w4"]  => "S4 W2 W5"
+  season(), ["w1", "W1"]  => "plot W1 was dropped more than once"
+  season(), ["w4"]        => "plot W4 was dropped, but its turn never came"
+  season(), ["w9"]        => "plot w9 was dropped, but isn't on the plot list"
+  season(), ["w1 "]       => `plot "w1 " was dropped, but isn't on the plot list`
+  season(), ["s4", "s2"]  => "stratum slope has 2 drops, but only 1 reserve"
+  small_letters(), []     => "w6 w4"
+  small_letters(), ["W6"] => "w4 w2"
+}
+
+test "replacements spell their plots as they're listed, and their reasons as they were given" {
+  Plan { plots, quotas } = season()
+  drops = [Drop { id: "w1", reason: "Flooded" }, Drop { id: "w4", reason: "access refused" }]
+  expect ids_of(revised_selection(known_key, plots, quotas, drops, :forgiven)) == ["S4", "W2", "W5"]
+  expect audit_forgiving(season(), drops, ["w5", "w2", "s4"]) == [
+    Replacement {
+      stratum: "wetland",
+      dropped: [Drop { id: "W1", reason: "Flooded" }, Drop { id: "W4", reason: "access refused" }],
+      surveyed: ["W5"],
+    },
+  ]
+}
+
+test "a plot can't be dropped in one spelling and reported in another" {
+  (dropped, reported) = each(("W1", "w1"), ("w1", "W1"), ("w1", "w1"))
+  expect audit_forgiving(season(), flooded([dropped]), [
+    "s4",
+    "w2",
+    "w4",
+    reported,
+  ]) fails Discrepancy(found) and found == :dropped_and_reported("W1")
+}
+
+test "a bad reason's fault spells its plot as it's listed" {
+  expect audit_forgiving(season(), [Drop { id: "w1", reason: "Too  wet" }], []) fails DropError(
+    found
+  )
+    and found
+      == :bad_reason(BadReason { drop: Drop { id: "W1", reason: "Too  wet" }, flaw: :stray_space })
+}
+
+test "a drop never takes out another plot that differs only by case" {
+  var plan = wetland_plan(each(["W1", "w1"], ["w1", "W1"]), 1)
+  plan.quotas[0].reserves = 1
+  expect forgiving_floods(plan, ["W1"]) == "w1"
+  expect forgiving_floods(plan, ["w1"]) == "plot w1 was dropped, but its turn never came"
+
+  plan.plots = wetland_plan(["Ab", "aB"], 1).plots
+  expect forgiving_floods(plan, ["ab"]) == "plot ab was dropped, but isn't on the plot list"
 }

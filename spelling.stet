@@ -1,6 +1,7 @@
 // Finds the plot that an identifier from field notes stands for, when letter case is forgiven.
 
 import ./plan { Plot }
+import ./revision { Drop }
 
 // Whether an identifier in a report or a drop may differ from its plot's in the case of A to Z.
 pub type LetterCase = exact | forgiven
@@ -20,12 +21,26 @@ pub spec fn report_as_read(plots: [Plot], reported: [Text], letter_case: LetterC
   if letter_case is :exact { reported } else { reported.map(id => Text(as_listed(plots, id))) }
 }
 
+// The drops that are checked. Their reasons are never changed.
+pub spec fn drops_as_read(plots: [Plot], drops: [Drop], letter_case: LetterCase) -> [Drop] {
+  if letter_case is :exact { return drops }
+  drops.map(drop => Drop { id: as_listed(plots, drop.id), reason: drop.reason })
+}
+
 // Returns the report with each plot spelled as it's listed.
 pub fn respell_report(plots: [Plot], reported: [Text]) -> List<Text> {
   claim result == report_as_read(plots, reported, :forgiven)
 
   listed = spellings(plots)
   reported.map(id => respell(listed, id))
+}
+
+// Returns the drops with each plot spelled as it's listed.
+pub fn respell_drops(plots: [Plot], drops: [Drop]) -> List<Drop> {
+  claim result == drops_as_read(plots, drops, :forgiven)
+
+  listed = spellings(plots)
+  drops.map(drop => Drop { id: respell(listed, drop.id), reason: drop.reason })
 }
 
 // The plots that share an identifier once it's in lowercase.
