@@ -798,3 +798,95 @@ test "a drop never takes out another plot that differs only by case" {
   plan.plots = wetland_plan(["Ab", "aB"], 1).plots
   expect forgiving_floods(plan, ["ab"]) == "plot ab was dropped, but isn't on the plot list"
 }
+
+// Each bit of `capitals` says whether one of the word's letters is a capital.
+fn spelled(word: Str, capitals: u8) -> Text {
+  var text = ""
+  for at, c in word.bytes {
+    text.push(if ((capitals >> (at % 8)) & 1) == 1 { c - 'a' + 'A' } else { c })
+  }
+
+  text
+}
+
+// With so few words, plots often differ only by case.
+const words: List<Text> = ["a", "b", "ab", "az", "fen", "bog", "moss", "reed"]
+
+data Note { word: u8, capitals: u8 }
+type Notes = List<Note> where it.size <= 16
+
+fn Note.id(self) -> Text { spelled(words[@word % 8], @capitals) }
+
+// The plot that an identifier counts as, in NOTES.md's words, with none of the package's code.
+fn plain_spelling(plots: [Plot], id: Str) -> Text {
+  if plots.any(plot => plot.id == id) { return id }
+  fits = plots.filter(plot => plot.id.bytes.equals_no_case_ascii(id))
+  if fits.size == 1 { fits[0].id } else { id }
+}
+
+fn audit_text(
+  key: SurveyKey,
+  plan: Plan,
+  drops: [Drop],
+  reported: [Text],
+  letter_case: LetterCase,
+) -> Text {
+  Plan { plots, quotas } = plan
+  found = audit_with_drops(
+    key,
+    key.commitment(),
+    plots,
+    quotas,
+    drops,
+    reported,
+    letter_case,
+  ) catch e {
+    return "{e}"
+  }
+
+  "confirmed {found}"
+}
+
+// What can happen to an identifier as it's typed up.
+type Typing = kept | recased(u8)
+
+fn typed_up(id: Str, typing: Typing) -> Text {
+  if typing is :recased(capitals) { spelled(id.lower_ascii(), capitals) } else { id }
+}
+
+test "forgiving case is the same as retyping each identifier as it's listed" (
+  key: SurveyKey,
+  listed: Notes,
+  typings: [Typing; 8],
+  stray: Note,
+) {
+  ids = Set.of(listed.map(note => note.id())).keys()
+  var plan = wetland_plan(ids.map(id => id[..]), ids.size / 2)
+  plan.quotas[0].reserves = ids.size / 2
+  Plan { plots, quotas } = plan
+
+  lost = plain_select(key, plots, quotas).first_items(each(0, 2))
+  chosen = plain_select(key, plots.filter(plot => not lost.has(plot)), quotas)
+  var drops = drops_of(lost), reported = ids_of(chosen)
+  expect audit_text(key, plan, drops, reported, :forgiven).starts_with("confirmed")
+
+  for at, drop in lost { drops[at].id = typed_up(drop.id, typings[7 - at]) }
+  for at, plot in chosen { reported[at] = typed_up(plot.id, typings[at]) }
+  match each(0..3) {
+    0 => {}
+    1 => drops.push(Drop { id: stray.id(), reason: "Flooded" })
+    else => reported.push(stray.id())
+  }
+
+  expected = audit_text(
+    key,
+    plan,
+    drops.map(drop => Drop { ..drop, id: plain_spelling(plots, drop.id) }),
+    reported.map(id => plain_spelling(plots, id)),
+    :exact,
+  )
+
+  expect audit_text(key, plan, drops, reported, :forgiven) == expected
+  expect audit_text(key, Plan { plots: plots.reversed(), quotas }, drops, reported, :forgiven)
+    == expected
+}

@@ -1,8 +1,9 @@
 // Selects from a million plots and audits the result, and prints how long each call took. It also
-// has a list of that size refused for a bad name, and replaces every plot of a large selection.
+// has a list of that size refused for a bad name, and replaces every plot of a large selection,
+// with exact identifiers and with their case forgiven.
 
 import error
-import quadrat { BadName, Drop, Plot, Quota, SurveyKey }
+import quadrat { BadName, Drop, Plot, Quota, Replacement, SurveyKey }
 
 const plot_count = 1_000_000
 
@@ -14,6 +15,7 @@ fn main() {
   refuse_last_name()
   replace_all(key, strata: 1, quota: 400_000)
   replace_all(key, strata: 100_000, quota: 5)
+  forgive_all(key)
 }
 
 fn run(key: SurveyKey, strata: Size, quota: Size) {
@@ -77,4 +79,35 @@ fn replace_all(key: SurveyKey, strata: Size, quota: Size) {
 
   times = "reserves {reserves_time}, revised {revised_time}, audit {audit_time}"
   Console.print("{quota} replaced in each of {strata}: {times}")
+}
+
+// Every selected plot is dropped and every reserve is reported, all with a small p.
+fn forgive_all(key: SurveyKey) {
+  plots = List.filled_by(plot_count, n => Plot { id: "P{n + 1}", stratum: "fen" })
+  quotas = [Quota { stratum: "fen", count: 400_000, reserves: 400_000 }]
+  dropped = quadrat.select(key, plots, quotas).map(plot => Drop { id: plot.id, reason: "flooded" })
+  reserves = quadrat.reserves(key, plots, quotas)
+  surveyed = reserves.map(plot => plot.id)
+  drops = dropped.map(drop => Drop { ..drop, id: drop.id.lower_ascii() })
+  reported = surveyed.map(id => id.lower_ascii())
+
+  start = Clock.monotonic()
+  revised = quadrat.revised_selection(key, plots, quotas, drops, :forgiven)
+  revised_time = Clock.monotonic() - start
+  if revised != reserves { fail error.other("the revised selection isn't the reserves") }
+
+  audit_start = Clock.monotonic()
+  found = quadrat.audit_with_drops(key, key.commitment(), plots, quotas, drops, reported, :forgiven)
+  audit_time = Clock.monotonic() - audit_start
+  if found != [Replacement { stratum: "fen", dropped, surveyed }] {
+    fail error.other("the audit returned the wrong replacements")
+  }
+
+  first = drops.map(drop => drop.id)
+  plain_start = Clock.monotonic()
+  quadrat.audit(key, key.commitment(), plots, quotas, first, :forgiven)
+  plain_time = Clock.monotonic() - plain_start
+  Console.print(
+    "case forgiven: revised {revised_time}, audit {audit_time}, with no drops {plain_time}"
+  )
 }
