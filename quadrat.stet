@@ -34,7 +34,6 @@ pub type BadReason = revision.BadReason
 pub type Excess = revision.Excess
 pub type Replacement = replacements.Replacement
 pub type Discrepancy = report.Discrepancy
-pub type LetterCase = spelling.LetterCase
 
 // Fails just when `select` would. It needs no key, so a plan can be checked before it's published.
 pub fn check_plan(plots: [Plot], quotas: [Quota]) fails PlanError {
@@ -97,24 +96,20 @@ pub fn reserves(key: SurveyKey, plots: [Plot], quotas: [Quota]) -> List<Plot> fa
 }
 
 // Returns each stratum's lowest-ranked plots that aren't dropped, as many as its quota, in the same
-// order as `select`. `drops` are all of the season's drops so far, in any order. If `letter_case`
-// is `:forgiven`, a drop's identifier may differ from its plot's in the case of the letters A to Z.
+// order as `select`. `drops` are all of the season's drops so far, in any order.
 pub fn revised_selection(
   key: SurveyKey,
   plots: [Plot],
   quotas: [Quota],
   drops: [Drop],
-  letter_case: LetterCase = :exact,
 ) -> List<Plot> fails PlanError | DropError {
-  spec dropped = spelling.drops_as_read(plots, drops, letter_case)
-  spec left = revision.undropped(plots, dropped)
+  spec left = revision.undropped(plots, drops)
 
   claim never panics
   claim terminates
-  claim succeeds
-    == (plan.is_valid(plots, quotas) and revision.are_valid(key, plots, quotas, dropped))
+  claim succeeds == (plan.is_valid(plots, quotas) and revision.are_valid(key, plots, quotas, drops))
   claim if fails PlanError(fault) { plan.has_fault(plots, quotas, fault) }
-  claim if fails DropError(fault) { revision.has_fault(key, plots, quotas, dropped, fault) }
+  claim if fails DropError(fault) { revision.has_fault(key, plots, quotas, drops, fault) }
 
   // The plan's faults come first.
   claim (fails PlanError(_)) == not plan.is_valid(plots, quotas)
@@ -126,44 +121,40 @@ pub fn revised_selection(
   claim if succeeds { rules.skips_none(key, result, left) }
   claim if succeeds { rules.is_in_order(key, result) }
 
-  lost: [Drop] = if letter_case is :exact { drops } else { spelling.respell_drops(plots, drops) }
   by_name = quotas.sorted_by(quota => quota.stratum[..])
-  groups = revision.ids_left(key, plots, by_name, lost)
+  groups = revision.ids_left(key, plots, by_name, drops)
   select_from(key, groups, by_name, proof_only(left))
 }
 
 // Confirms that the revealed key is the one that was committed to, and that `reported` has the
 // identifiers of just the plots that it selects, in any order. The commitment, the plots and the
-// quotas have to be those that were published before the season. If `letter_case` is `:forgiven`,
-// a reported identifier may differ from its plot's in the case of the letters A to Z.
+// quotas have to be those that were published before the season.
 pub fn audit(
   key: SurveyKey,
   commitment: Commitment,
   plots: [Plot],
   quotas: [Quota],
   reported: [Text],
-  letter_case: LetterCase = :exact,
 ) fails PlanError | Discrepancy {
   spec is_committed_key = commitment.digest == sha256.sha256(key.bytes)
-  spec visited = spelling.report_as_read(plots, reported, letter_case)
 
   claim never panics
   claim terminates
   claim if succeeds { is_committed_key and plan.is_valid(plots, quotas) }
   claim if succeeds {
-    select(key, plots, quotas) returns chosen and report.names_exactly(visited, chosen)
+    select(key, plots, quotas) returns chosen and report.names_exactly(reported, chosen)
   }
 
   // An honest survey always passes.
   claim if is_committed_key and select(key, plots, quotas) returns chosen {
-    if report.names_exactly(visited, chosen) { succeeds }
+    if report.names_exactly(reported, chosen) { succeeds }
   }
 
   // A team is never blamed for what it didn't do.
   claim (fails Discrepancy(:wrong_key)) == not is_committed_key
   claim if fails PlanError(fault) { plan.has_fault(plots, quotas, fault) }
   claim if is_committed_key and fails Discrepancy(fault) {
-    select(key, plots, quotas) returns chosen and report.has_fault(visited, chosen, [], fault)
+    select(key, plots, quotas) returns chosen and report.has_fault(reported, chosen, [], fault)
   }
 
   // Only a wrong key comes before a bad name.
@@ -171,18 +162,11 @@ pub fn audit(
     == (is_committed_key and not plan.has_good_names(plots, quotas))
 
   if key.commitment() != commitment { fail Discrepancy.wrong_key }
-  ids: [Text] = if letter_case is :exact {
-    reported
-  } else {
-    spelling.respell_report(plots, reported)
-  }
-
-  report.compare(ids, select(key, plots, quotas), [])
+  report.compare(reported, select(key, plots, quotas), [])
 }
 
 // Audits a season in which the team dropped plots, so `reported` has to match the revised
 // selection. Returns the replacements in each stratum that has a drop, for the reviewer to judge.
-// `letter_case` applies to both the drops and the report.
 pub fn audit_with_drops(
   key: SurveyKey,
   commitment: Commitment,
@@ -190,38 +174,34 @@ pub fn audit_with_drops(
   quotas: [Quota],
   drops: [Drop],
   reported: [Text],
-  letter_case: LetterCase = :exact,
 ) -> List<Replacement> fails PlanError | DropError | Discrepancy {
-  spec dropped = spelling.drops_as_read(plots, drops, letter_case)
-  spec visited = spelling.report_as_read(plots, reported, letter_case)
   spec is_committed_key = commitment.digest == sha256.sha256(key.bytes)
   spec is_good_plan = plan.is_valid(plots, quotas)
-  spec are_good_drops = revision.are_valid(key, plots, quotas, dropped)
+  spec are_good_drops = revision.are_valid(key, plots, quotas, drops)
 
   claim never panics
   claim terminates
   claim if succeeds { is_committed_key and is_good_plan and are_good_drops }
   claim if succeeds {
-    revised_selection(key, plots, quotas, drops, letter_case) returns chosen
-      and report.names_exactly(visited, chosen)
+    revised_selection(key, plots, quotas, drops) returns chosen
+      and report.names_exactly(reported, chosen)
   }
 
   claim if succeeds {
-    replacements.are_right(key, result, plots, quotas, dropped, visited)
+    replacements.are_right(key, result, plots, quotas, drops, reported)
   }
 
   // An honest survey always passes.
-  claim if is_committed_key
-      and revised_selection(key, plots, quotas, drops, letter_case) returns chosen {
-    if report.names_exactly(visited, chosen) { succeeds }
+  claim if is_committed_key and revised_selection(key, plots, quotas, drops) returns chosen {
+    if report.names_exactly(reported, chosen) { succeeds }
   }
 
   // A team is never blamed for what it didn't do.
   claim if fails PlanError(fault) { plan.has_fault(plots, quotas, fault) }
-  claim if fails DropError(fault) { revision.has_fault(key, plots, quotas, dropped, fault) }
+  claim if fails DropError(fault) { revision.has_fault(key, plots, quotas, drops, fault) }
   claim if is_committed_key and fails Discrepancy(fault) {
-    revised_selection(key, plots, quotas, drops, letter_case) returns chosen
-      and report.has_fault(visited, chosen, dropped, fault)
+    revised_selection(key, plots, quotas, drops) returns chosen
+      and report.has_fault(reported, chosen, drops, fault)
   }
 
   // The key comes first, then the plan, the drops and the report.
@@ -232,15 +212,45 @@ pub fn audit_with_drops(
     == (is_committed_key and not plan.has_good_names(plots, quotas))
 
   if key.commitment() != commitment { fail Discrepancy.wrong_key }
-  lost: [Drop] = if letter_case is :exact { drops } else { spelling.respell_drops(plots, drops) }
-  ids: [Text] = if letter_case is :exact {
-    reported
-  } else {
-    spelling.respell_report(plots, reported)
-  }
+  report.compare(reported, revised_selection(key, plots, quotas, drops), drops)
+  replacements.list(key, plots, quotas, drops, reported)
+}
 
-  report.compare(ids, revised_selection(key, plots, quotas, lost), lost)
-  replacements.list(key, plots, quotas, lost, ids)
+// Like `revised_selection`, but a drop's identifier may differ from its plot's in the case of the
+// letters A to Z. The result and the faults spell a plot as it's listed.
+pub fn revised_selection_forgiving_case(
+  key: SurveyKey,
+  plots: [Plot],
+  quotas: [Quota],
+  drops: [Drop],
+) -> List<Plot> fails PlanError | DropError {
+  revised_selection(key, plots, quotas, spelling.respell_drops(plots, drops))
+}
+
+// Like `audit`, but forgives the case of the letters A to Z in the report's identifiers.
+pub fn audit_forgiving_case(
+  key: SurveyKey,
+  commitment: Commitment,
+  plots: [Plot],
+  quotas: [Quota],
+  reported: [Text],
+) fails PlanError | Discrepancy {
+  audit(key, commitment, plots, quotas, spelling.respell_report(plots, reported))
+}
+
+// Like `audit_with_drops`, but forgives the case of the letters A to Z in the identifiers of both
+// the drops and the report.
+pub fn audit_with_drops_forgiving_case(
+  key: SurveyKey,
+  commitment: Commitment,
+  plots: [Plot],
+  quotas: [Quota],
+  drops: [Drop],
+  reported: [Text],
+) -> List<Replacement> fails PlanError | DropError | Discrepancy {
+  dropped = spelling.respell_drops(plots, drops)
+  visited = spelling.respell_report(plots, reported)
+  audit_with_drops(key, commitment, plots, quotas, dropped, visited)
 }
 
 // `groups` are the plots of each quota's stratum. The whole list is only there for the claims.

@@ -98,7 +98,14 @@ fn audit_forgiving(
   reported: [Text],
   key: SurveyKey = known_key,
 ) -> List<Replacement> {
-  audit_with_drops(key, known_key.commitment(), plan.plots, plan.quotas, drops, reported, :forgiven)
+  audit_with_drops_forgiving_case(
+    key,
+    known_key.commitment(),
+    plan.plots,
+    plan.quotas,
+    drops,
+    reported,
+  )
 }
 
 test "a rejection names the plot that's listed twice" {
@@ -672,7 +679,7 @@ test "each accepted drop swaps just that plot for one of its stratum" (
 // Audits a season that has no drops, with case forgiven. Both audits have to agree.
 fn forgiving(plan: Plan, reported: [Text], key: SurveyKey = known_key) -> Text {
   Plan { plots, quotas } = plan
-  audit(key, known_key.commitment(), plots, quotas, reported, :forgiven) catch e {
+  audit_forgiving_case(key, known_key.commitment(), plots, quotas, reported) catch e {
     expect audit_forgiving(plan, [], reported, key) fails Discrepancy(found) and "{found}" == "{e}"
     return "{e}"
   }
@@ -738,7 +745,7 @@ test "a reported identifier that fits several plots names none, even if just one
 // Like `after_floods`, with case forgiven.
 fn forgiving_floods(plan: Plan, ids: [Str]) -> Text {
   drops = flooded(ids)
-  chosen = revised_selection(known_key, plan.plots, plan.quotas, drops, :forgiven) catch e {
+  chosen = revised_selection_forgiving_case(known_key, plan.plots, plan.quotas, drops) catch e {
     expect audit_forgiving(plan, drops, []) fails DropError(found) and "{found}" == "{e}"
     return "{e}"
   }
@@ -761,7 +768,8 @@ test forgiving_floods {
 test "replacements spell their plots as they're listed, and their reasons as they were given" {
   Plan { plots, quotas } = season()
   drops = [Drop { id: "w1", reason: "Flooded" }, Drop { id: "w4", reason: "access refused" }]
-  expect ids_of(revised_selection(known_key, plots, quotas, drops, :forgiven)) == ["S4", "W2", "W5"]
+  expect ids_of(revised_selection_forgiving_case(known_key, plots, quotas, drops))
+    == ["S4", "W2", "W5"]
   expect audit_forgiving(season(), drops, ["w5", "w2", "s4"]) == [
     Replacement {
       stratum: "wetland",
@@ -824,34 +832,16 @@ fn plain_spelling(plots: [Plot], id: Str) -> Text {
   if fits.size == 1 { fits[0].id } else { id }
 }
 
-fn audit_text(
-  key: SurveyKey,
-  plan: Plan,
-  drops: [Drop],
-  reported: [Text],
-  letter_case: LetterCase,
-) -> Text {
-  Plan { plots, quotas } = plan
-  found = audit_with_drops(
-    key,
-    key.commitment(),
-    plots,
-    quotas,
-    drops,
-    reported,
-    letter_case,
-  ) catch e {
-    return "{e}"
-  }
-
-  "confirmed {found}"
-}
-
 // What can happen to an identifier as it's typed up.
 type Typing = kept | recased(u8)
 
 fn typed_up(id: Str, typing: Typing) -> Text {
   if typing is :recased(capitals) { spelled(id.lower_ascii(), capitals) } else { id }
+}
+
+fn ending_of(call: fn() -> List<Replacement> fails PlanError | DropError | Discrepancy) -> Text {
+  found = call() catch e { return "{e}" }
+  "confirmed {found}"
 }
 
 test "forgiving case is the same as retyping each identifier as it's listed" (
@@ -868,7 +858,8 @@ test "forgiving case is the same as retyping each identifier as it's listed" (
   lost = plain_select(key, plots, quotas).first_items(each(0, 2))
   chosen = plain_select(key, plots.filter(plot => not lost.has(plot)), quotas)
   var drops = drops_of(lost), reported = ids_of(chosen)
-  expect audit_text(key, plan, drops, reported, :forgiven).starts_with("confirmed")
+  commitment = key.commitment()
+  expect audit_with_drops_forgiving_case(key, commitment, plots, quotas, drops, reported) succeeds
 
   for at, drop in lost { drops[at].id = typed_up(drop.id, typings[7 - at]) }
   for at, plot in chosen { reported[at] = typed_up(plot.id, typings[at]) }
@@ -878,15 +869,23 @@ test "forgiving case is the same as retyping each identifier as it's listed" (
     else => reported.push(stray.id())
   }
 
-  expected = audit_text(
-    key,
-    plan,
-    drops.map(drop => Drop { ..drop, id: plain_spelling(plots, drop.id) }),
-    reported.map(id => plain_spelling(plots, id)),
-    :exact,
-  )
+  dropped = drops.map(drop => Drop { ..drop, id: plain_spelling(plots, drop.id) })
+  visited = reported.map(id => plain_spelling(plots, id))
+  expected = ending_of(() => audit_with_drops(key, commitment, plots, quotas, dropped, visited))
+  for list in [plots, plots.reversed()] {
+    expect expected == ending_of(() => {
+      audit_with_drops_forgiving_case(key, commitment, list, quotas, drops, reported)
+    })
+  }
+}
 
-  expect audit_text(key, plan, drops, reported, :forgiven) == expected
-  expect audit_text(key, Plan { plots: plots.reversed(), quotas }, drops, reported, :forgiven)
-    == expected
+// A parameter with a default would break this caller, so forgiving case has calls of its own.
+test "a caller can store the exact calls by name" {
+  Plan { plots, quotas } = season()
+  revise = revised_selection
+  confirm = audit
+  confirm_with_drops = audit_with_drops
+  reported = ids_of(revise(known_key, plots, quotas, []))
+  expect confirm(known_key, known_key.commitment(), plots, quotas, reported) succeeds
+  expect confirm_with_drops(known_key, known_key.commitment(), plots, quotas, [], reported) == []
 }

@@ -3,9 +3,6 @@
 import ./plan { Plot }
 import ./revision { Drop }
 
-// Whether an identifier in a report or a drop may differ from its plot's in the case of A to Z.
-pub type LetterCase = exact | forgiven
-
 // Whether these are the same, apart from the case of the letters A to Z.
 pub spec fn are_alike(a: Str, b: Str) -> Bool { a.lower_ascii() == b.lower_ascii() }
 
@@ -16,20 +13,17 @@ pub spec fn as_listed(plots: [Plot], id: Str) -> Str {
   if alike.size == 1 { alike[0].id } else { id }
 }
 
-// The report that's audited.
-pub spec fn report_as_read(plots: [Plot], reported: [Text], letter_case: LetterCase) -> [Text] {
-  if letter_case is :exact { reported } else { reported.map(id => Text(as_listed(plots, id))) }
+pub spec fn report_as_listed(plots: [Plot], reported: [Text]) -> [Text] {
+  reported.map(id => Text(as_listed(plots, id)))
 }
 
-// The drops that are checked. Their reasons are never changed.
-pub spec fn drops_as_read(plots: [Plot], drops: [Drop], letter_case: LetterCase) -> [Drop] {
-  if letter_case is :exact { return drops }
+pub spec fn drops_as_listed(plots: [Plot], drops: [Drop]) -> [Drop] {
   drops.map(drop => Drop { id: as_listed(plots, drop.id), reason: drop.reason })
 }
 
 // Returns the report with each plot spelled as it's listed.
 pub fn respell_report(plots: [Plot], reported: [Text]) -> List<Text> {
-  claim result == report_as_read(plots, reported, :forgiven)
+  claim result == report_as_listed(plots, reported)
 
   listed = spellings(plots)
   reported.map(id => respell(listed, id))
@@ -37,7 +31,7 @@ pub fn respell_report(plots: [Plot], reported: [Text]) -> List<Text> {
 
 // Returns the drops with each plot spelled as it's listed.
 pub fn respell_drops(plots: [Plot], drops: [Drop]) -> List<Drop> {
-  claim result == drops_as_read(plots, drops, :forgiven)
+  claim result == drops_as_listed(plots, drops)
 
   listed = spellings(plots)
   drops.map(drop => Drop { id: respell(listed, drop.id), reason: drop.reason })

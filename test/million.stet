@@ -92,12 +92,13 @@ fn forgive_all(key: SurveyKey) {
   reported = surveyed.map(id => id.lower_ascii())
 
   start = Clock.monotonic()
-  revised = quadrat.revised_selection(key, plots, quotas, drops, :forgiven)
+  revised = quadrat.revised_selection_forgiving_case(key, plots, quotas, drops)
   revised_time = Clock.monotonic() - start
   if revised != reserves { fail error.other("the revised selection isn't the reserves") }
 
   audit_start = Clock.monotonic()
-  found = quadrat.audit_with_drops(key, key.commitment(), plots, quotas, drops, reported, :forgiven)
+  found =
+    quadrat.audit_with_drops_forgiving_case(key, key.commitment(), plots, quotas, drops, reported)
   audit_time = Clock.monotonic() - audit_start
   if found != [Replacement { stratum: "fen", dropped, surveyed }] {
     fail error.other("the audit returned the wrong replacements")
@@ -105,7 +106,7 @@ fn forgive_all(key: SurveyKey) {
 
   first = drops.map(drop => drop.id)
   plain_start = Clock.monotonic()
-  quadrat.audit(key, key.commitment(), plots, quotas, first, :forgiven)
+  quadrat.audit_forgiving_case(key, key.commitment(), plots, quotas, first)
   plain_time = Clock.monotonic() - plain_start
   Console.print(
     "case forgiven: revised {revised_time}, audit {audit_time}, with no drops {plain_time}"
