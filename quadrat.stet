@@ -224,6 +224,22 @@ pub fn revised_selection_forgiving_case(
   quotas: [Quota],
   drops: [Drop],
 ) -> List<Plot> fails PlanError | DropError {
+  spec dropped = spelling.drops_as_listed(plots, drops)
+
+  claim never panics
+  claim terminates
+  claim if succeeds {
+    revised_selection(key, plots, quotas, dropped) returns same and same == result
+  }
+
+  claim if fails PlanError(fault) {
+    revised_selection(key, plots, quotas, dropped) fails PlanError(same) and same == fault
+  }
+
+  claim if fails DropError(fault) {
+    revised_selection(key, plots, quotas, dropped) fails DropError(same) and same == fault
+  }
+
   revised_selection(key, plots, quotas, spelling.respell_drops(plots, drops))
 }
 
@@ -235,6 +251,19 @@ pub fn audit_forgiving_case(
   quotas: [Quota],
   reported: [Text],
 ) fails PlanError | Discrepancy {
+  spec visited = spelling.report_as_listed(plots, reported)
+
+  claim never panics
+  claim terminates
+  claim if succeeds { audit(key, commitment, plots, quotas, visited) succeeds }
+  claim if fails PlanError(fault) {
+    audit(key, commitment, plots, quotas, visited) fails PlanError(same) and same == fault
+  }
+
+  claim if fails Discrepancy(fault) {
+    audit(key, commitment, plots, quotas, visited) fails Discrepancy(same) and same == fault
+  }
+
   audit(key, commitment, plots, quotas, spelling.respell_report(plots, reported))
 }
 
@@ -248,9 +277,34 @@ pub fn audit_with_drops_forgiving_case(
   drops: [Drop],
   reported: [Text],
 ) -> List<Replacement> fails PlanError | DropError | Discrepancy {
-  dropped = spelling.respell_drops(plots, drops)
-  visited = spelling.respell_report(plots, reported)
-  audit_with_drops(key, commitment, plots, quotas, dropped, visited)
+  spec dropped = spelling.drops_as_listed(plots, drops)
+  spec visited = spelling.report_as_listed(plots, reported)
+
+  claim never panics
+  claim terminates
+  claim if succeeds {
+    audit_with_drops(key, commitment, plots, quotas, dropped, visited) returns same
+      and same == result
+  }
+
+  claim if fails PlanError(fault) {
+    audit_with_drops(key, commitment, plots, quotas, dropped, visited) fails PlanError(same)
+      and same == fault
+  }
+
+  claim if fails DropError(fault) {
+    audit_with_drops(key, commitment, plots, quotas, dropped, visited) fails DropError(same)
+      and same == fault
+  }
+
+  claim if fails Discrepancy(fault) {
+    audit_with_drops(key, commitment, plots, quotas, dropped, visited) fails Discrepancy(same)
+      and same == fault
+  }
+
+  lost = spelling.respell_drops(plots, drops)
+  ids = spelling.respell_report(plots, reported)
+  audit_with_drops(key, commitment, plots, quotas, lost, ids)
 }
 
 // `groups` are the plots of each quota's stratum. The whole list is only there for the claims.

@@ -40,13 +40,26 @@ pub fn respell_drops(plots: [Plot], drops: [Drop]) -> List<Drop> {
 // The plots that share an identifier once it's in lowercase.
 type Spelling = only(Str) | several
 
+spec fn spelling_of(plots: [Plot], lower: Str) -> Spelling? {
+  alike = plots.filter(plot => plot.id.lower_ascii() == lower)
+  match alike.size {
+    0 => none
+    1 => :only(alike[0].id)
+    else => :several
+  }
+}
+
 // Maps each identifier, in lowercase, to how it's listed.
 fn spellings(plots: [Plot]) -> Map<Text, Spelling> {
+  claim every lower: Text { result.get(lower) == spelling_of(plots, lower) }
+
   var listed = Map<Text, Spelling>()
-  for plot in plots {
-    lower = plot.id.lower_ascii()
-    spelling: Spelling = if listed.has(lower) { :several } else { :only(plot.id) }
-    listed[lower] = spelling
+  for at, plot in plots {
+    invariant every lower: Text { listed.get(lower) == spelling_of(plots[..at], lower) }
+
+    own = plot.id.lower_ascii()
+    spelling: Spelling = if listed.has(own) { :several } else { :only(plot.id) }
+    listed[own] = spelling
   }
 
   listed
