@@ -13,6 +13,7 @@ import ./quadrat { rank, reserves, revised_selection, select }
 import ./ranking
 import ./revision { Drop, is_dropped, undropped }
 import ./rules
+import ./spelling { are_alike, as_listed }
 
 // Reordering the plots or the quotas changes neither whether they're accepted nor what's selected.
 // `select` claims that it accepts just the plans that are valid.
@@ -201,6 +202,85 @@ spec fn swaps_one(before: [Plot], after: [Plot], lost: Plot) -> Bool {
     and (every plot in before { after.has(plot) == (plot != lost) })
     and after.count(plot => not before.has(plot)) == 1
     and every plot in after { before.has(plot) or plot.stratum == lost.stratum }
+}
+
+// Nothing is forgiven but the case of the letters A to Z.
+pub proof fn only_case_is_forgiven(a: Str, b: Str) {
+  claim are_alike(a, b)
+    == (a.size == b.size and every i in 0..a.size {
+      a[i] == b[i] or (min(a[i], b[i]) is 'A'..='Z' and (Int(a[i]) - b[i]).abs() == 'a' - 'A')
+    })
+}
+
+// An identifier is only ever taken for a plot that it's like, and never for one of several. It's
+// always taken for a plot that it names exactly, or that's the only one like it.
+pub proof fn no_plot_is_mistaken(plots: [Plot], plot: Plot, id: Str) {
+  require plots.has(plot), plots.all_distinct(each => each.id)
+  claim (as_listed(plots, id) == plot.id)
+    == (plot.id == id
+      or (are_alike(plot.id, id)
+        and every other in plots { other == plot or not are_alike(other.id, id) }))
+}
+
+// Forgiving case never fails a team whose notes were exact, even if its plan has both W1 and w1.
+pub proof fn exact_notes_still_pass(
+  key: SurveyKey,
+  commitment: Commitment,
+  plots: [Plot],
+  quotas: [Quota],
+  drops: [Drop],
+  reported: [Text],
+) {
+  claim if revised_selection(key, plots, quotas, drops) returns chosen {
+    quadrat.revised_selection_forgiving_case(key, plots, quotas, drops) returns same
+      and same == chosen
+  }
+
+  claim if quadrat.audit(key, commitment, plots, quotas, reported) succeeds {
+    quadrat.audit_forgiving_case(key, commitment, plots, quotas, reported) succeeds
+  }
+
+  claim if quadrat.audit_with_drops(key, commitment, plots, quotas, drops, reported) returns found {
+    quadrat.audit_with_drops_forgiving_case(
+      key, commitment, plots, quotas, drops, reported,
+    ) returns same and same == found
+  }
+
+  prove every plot in plots { as_listed(plots, plot.id) == plot.id }
+  prove if revision.are_well_formed(plots, drops) {
+    spelling.drops_as_listed(plots, drops) == drops
+  }
+
+  prove if every id in reported {
+    any plot in plots { plot.id == id }
+  } {
+    spelling.report_as_listed(plots, reported) == reported
+  }
+}
+
+// However a team spells its drops, the ranks of the identifiers as they're listed decide what's
+// next.
+pub proof fn spelling_moves_no_plot_up(
+  key: SurveyKey,
+  plots: [Plot],
+  quotas: [Quota],
+  drops: [Drop],
+  taken: Plot,
+  earlier: Plot,
+) {
+  require plots.has(earlier), earlier.stratum == taken.stratum
+  require (rank(key, earlier.id), earlier.id) < (rank(key, taken.id), taken.id)
+  claim if quadrat.revised_selection_forgiving_case(key, plots, quotas, drops) returns chosen
+      and chosen.has(taken) {
+    plots.has(taken)
+      and (chosen.has(earlier) or any drop in drops { are_alike(drop.id, earlier.id) })
+  }
+}
+
+// Which plot an identifier counts as doesn't depend on the order of the list.
+pub proof fn order_is_ignored_in_spelling(plots: [Plot], other_plots: [Plot], id: Str) {
+  require is_permutation(plots, other_plots)
+  claim as_listed(plots, id) == as_listed(other_plots, id)
 }
 
 // A reviewer who reads the published text gets the team's own key and commitment.
