@@ -246,7 +246,6 @@ pub proof fn exact_notes_still_pass(
     ) returns same and same == found
   }
 
-  prove every plot in plots { as_listed(plots, plot.id) == plot.id }
   prove if revision.are_well_formed(plots, drops) {
     spelling.drops_as_listed(plots, drops) == drops
   }

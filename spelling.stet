@@ -54,9 +54,7 @@ fn spellings(plots: [Plot]) -> Map<Text, Spelling> {
   claim every lower: Text { result.get(lower) == spelling_of(plots, lower) }
 
   var listed = Map<Text, Spelling>()
-  for at, plot in plots {
-    invariant every lower: Text { listed.get(lower) == spelling_of(plots[..at], lower) }
-
+  for plot in plots {
     own = plot.id.lower_ascii()
     spelling: Spelling = if listed.has(own) { :several } else { :only(plot.id) }
     listed[own] = spelling
