@@ -60,12 +60,13 @@ fn main() {
 | `reserves(key, plots, quotas)` | Returns the reserves, by stratum name and then in the order that they'd be used. |
 | `revised_selection(key, plots, quotas, drops)` | Returns each stratum's lowest-ranked plots that aren't dropped, as many as its quota, in `select`'s order. It fails with a `PlanError` or a `DropError`. |
 | `audit_with_drops(key, commitment, plots, quotas, drops, reported)` | Audits a report against the revised selection, and returns a `Replacement` for each stratum that has a drop. It blames the key first, then the plan, the drops and the report. |
+| `revised_selection_forgiving_case`, `audit_forgiving_case`, `audit_with_drops_forgiving_case` | Take the same arguments as the calls without that ending, and forgive letter case in the drops and the report, as below. |
 | `rank(key, id)` | Returns one plot's rank. |
 | `SurveyKey.from_hex(text)`, `Commitment.from_hex(text)` | Read what a team published, or return none. |
 
 Use a new key for each survey. `stet run demo/main.stet` shows a whole season, with a reviewer who
 has only the published text. Choosing 10,000 of a million plots takes about 0.1 s on one core, and
-auditing 400,000 drops among them about 1 s.
+auditing 400,000 drops among them about 1 s, or 2 s with case forgiven.
 
 ## Reserves and drops
 A quota's `reserves` are how many of its stratum's plots may be replaced, which is 0 unless it's
@@ -78,7 +79,7 @@ one can be dropped too. Pass all the drops so far, in any order. They're refused
 
 | Case | When |
 |-|-|
-| `:not_listed(id)` | The identifier isn't on the plot list, byte for byte. |
+| `:not_listed(id)` | The identifier isn't on the plot list, byte for byte unless case is forgiven. |
 | `:dropped_twice(id)` | The plot is dropped more than once. |
 | `:bad_reason(BadReason { drop, flaw })` | The reason is bad by the rule for names, below. |
 | `:turn_never_came(id)` | The undropped plots that rank before it already fill the quota. |
@@ -91,6 +92,25 @@ reserves that were surveyed, both in rank order.
 **No audit can tell whether a reason is true, and the team knows which reserve is next.** So it
 could drop a plot just because it prefers that reserve. A plan should allow few reserves, and a
 reviewer has to judge each reason.
+
+## Forgiving letter case
+In field notes, W1 often comes back as "w1". To accept that, add `_forgiving_case` to the name of
+`revised_selection`, `audit` or `audit_with_drops`:
+
+```stet fragment
+quadrat.audit_forgiving_case(key, commitment, plots, quotas, ["w1", "s4", "W2"])
+```
+
+- An identifier in the report or in a drop may then differ from its plot's in the case of any of the
+  letters A to Z. Nothing else is forgiven, so spaces, punctuation and letters such as É still have
+  to match. The plan and the reasons are read as usual.
+- It counts as its plot, so "w1" and "W1" together are W1 reported twice, dropped twice, or both
+  dropped and reported. A plot's rank still comes from its identifier as it's listed.
+- Results and faults spell a plot as the list does. An identifier that names no plot gets
+  `:not_selected` or `:not_listed`, spelled as it was given. Faults come in the usual order.
+
+**Plots that differ only by case have to be spelled exactly.** If a plan lists both "Ab" and "aB",
+each of those names its own plot, and "ab" names neither. Its other plots are forgiven as usual.
 
 ## Names
 A printed list has to show all of each name, or one plot could be listed twice, and a reviewer who
@@ -121,6 +141,8 @@ two ways. Names are compared byte for byte, so those stay different names.
   `count`. The report has to name just those. Each of the stratum's drops has to be a plot that you
   skipped on the way, listed once and with a good reason, and there can't be more of them than
   `reserves`.
+- To **forgive case**, first read each identifier that isn't on the list as the plot that differs
+  from it only in the case of A to Z, if there's just one.
 
 For example, under the key 000102030405060708090a0b0c0d0e0f, the plots W1 to W6 rank W2, W1, W4, W5,
 W6, W3. With a quota of 2 and 3 reserves, the selection is W2 and W1. If W1 and W4 are dropped, the
@@ -173,6 +195,16 @@ For reserves and any list of drops, on the same terms:
 - An audit that passes returns each stratum that has a drop, by name, with just its drops and their
   reasons, and just its reserves that were reported, both in rank order.
 
+With case forgiven, on the same terms:
+- An identifier counts as a plot exactly when it's that plot's own, or that's the only plot that
+  differs from it just in the case of A to Z. The order of the list doesn't matter.
+- Each call gives the result or the fault that its exact version gives once those identifiers are
+  spelled as they're listed, with other identifiers and the reasons left as they were. So the rules
+  above hold for the plots that the drops and the report count as.
+- The ranks of the identifiers as they're listed decide which plot comes in, however a drop is
+  spelled.
+- Drops and reports that pass without it pass with it, with the same result.
+
 ## What's only tested
 - That the package's list of hidden characters is the one above. The proofs take the list as given,
   and a test compares it with Unicode's tables at every code point.
@@ -182,8 +214,8 @@ For reserves and any list of drops, on the same terms:
   Stet's `siphash` and `sha256` as given, and rely on the claims of its libraries.
 - That each plot is about equally likely to be chosen, over 1,000 keys.
 - That a program which prints, logs or JSON-encodes a key, or reads its bytes, doesn't compile.
-- That a million plots can be selected from and audited, with or without drops. No test puts a
-  figure on the speed.
+- That a million plots can be selected from and audited, with or without drops, and with case
+  forgiven. No test puts a figure on the speed.
 
 When a plan, the drops or a report have several faults, the proofs don't say which one is given,
 except that a plan's bad name comes before its other faults.
