@@ -149,20 +149,24 @@ W6, W3. With a quota of 2 and 3 reserves, the selection is W2 and W1. If W1 and 
 team surveys W2 and W5. It can't drop W4 alone, since W2 and W1 fill the quota before W4's turn.
 
 ## What's proved
-For every key, plot list and set of quotas, as long as the call doesn't run out of room:
+These rules hold for any input, as long as the call doesn't run out of memory. They're about the
+plan that a call is given, so they can't show that it's the published one, or that two identifiers
+aren't the same piece of ground.
+
+For plans, selections and audits:
 - Every call in the package ends, and none panics. That includes reading hex and wording an error.
 - A plan is accepted exactly when it has none of the faults listed for `check_plan`. So a quota
   larger than its stratum is rejected, and no plots are returned.
 - A rejected plan really has the fault that its `PlanError` gives, in the plot or the stratum that
   it names. For a quota that's too large or has too many reserves, the count of available plots is
-  right too. For a bad name, so is the reason.
+  right too. For a bad name, so is the flaw.
 - A plan is refused for a bad name exactly when it has one, whatever its other faults. In an audit,
   only a wrong key comes before that.
 - Each stratum yields exactly its quota.
 - No plot is selected twice, and each is on the list under the stratum that it was selected for.
 - No two selected plots have identifiers that differ only by ASCII whitespace at their ends.
-- No plot is passed over for one of its stratum that ranks higher, and a tie goes to the lower
-  identifier. That's the rank that `rank` returns, which is the SipHash of the whole identifier.
+- The plots selected in each stratum are those with the lowest ranks, and a tie goes to the lower
+  identifier. A plot's rank is what `rank` returns, which is the SipHash of its whole identifier.
 - Reordering the plots or the quotas changes neither whether they're accepted nor which plots are
   returned, or in what order.
 - `audit` passes exactly when the plan is accepted, the key's SHA-256 is the commitment, and the
@@ -171,13 +175,13 @@ For every key, plot list and set of quotas, as long as the call doesn't run out 
   really was reported twice, reported but not selected, or selected but not reported, as it says.
 - `key.commitment()` is the key's SHA-256.
 - `from_hex` accepts exactly 32 hex digits for a key, or 64 for a commitment, in either case and
-  with nothing else. Both are written in lowercase, two digits for each byte, and read back the
-  same.
+  with nothing else. Keys and commitments are written in lowercase, two digits for each byte, and
+  read back the same.
 
-For reserves and any list of drops, on the same terms:
+For reserves and drops:
 - The reserves are exactly the plots that rank next after each stratum's quota, by stratum name and
-  then by rank. Their number doesn't change the selection of an accepted plan, and with no drops the
-  revised selection is that selection.
+  then by rank. Their number doesn't change the selection of an accepted plan.
+- With no drops, `revised_selection` returns the same plots as `select`.
 - The drops for an accepted plan are refused exactly when they have one of the five faults above.
   The fault that's given is true, and so are its numbers. So no stratum drops more than its
   reserves.
@@ -189,21 +193,21 @@ For reserves and any list of drops, on the same terms:
 - Reordering the plots, the quotas or the drops changes neither whether they're accepted nor the
   revised selection.
 - `audit_with_drops` passes exactly when the key is the committed one, the plan and the drops are
-  accepted, and the report names each plot of the revised selection once and nothing else. It blames
-  the first of those four that's wrong. What it says of a plot is true, and it never calls a dropped
-  plot unselected.
-- An audit that passes returns each stratum that has a drop, by name, with just its drops and their
-  reasons, and just its reserves that were reported, both in rank order.
+  accepted, and the report names each plot of the revised selection once and nothing else. If
+  several are wrong, it blames the key first, then the plan, the drops and the report. What it says
+  of a plot is true, and it never gives `:not_selected` for a dropped plot.
+- An audit that passes returns a `Replacement` for each stratum that has a drop, in order of name.
+  It lists exactly that stratum's drops with their reasons, and its reserves that were reported,
+  both in rank order.
 
-With case forgiven, on the same terms:
-- An identifier counts as a plot exactly when it's that plot's own, or that's the only plot that
-  differs from it just in the case of A to Z. The order of the list doesn't matter.
-- Each call gives the result or the fault that its exact version gives once those identifiers are
-  spelled as they're listed, with other identifiers and the reasons left as they were. So the rules
-  above hold for the plots that the drops and the report count as.
-- The ranks of the identifiers as they're listed decide which plot comes in, however a drop is
-  spelled.
-- Drops and reports that pass without it pass with it, with the same result.
+With case forgiven:
+- An identifier that's on the list counts as that plot. One that isn't counts as the plot that
+  differs from it only in the case of A to Z, if there's just one, and otherwise as no plot. The
+  order of the list doesn't matter.
+- Each call gives the result or the fault that you'd get by retyping those identifiers as they're
+  listed, changing nothing else, and making the ordinary call. So all the rules above still hold.
+- A plot's rank comes from its identifier as it's listed, however a drop spells it.
+- Drops and reports that pass the ordinary calls also pass these, with the same result.
 
 ## What's only tested
 - That the package's list of hidden characters is the one above. The proofs take the list as given,
