@@ -45,3 +45,49 @@ reserves, which selects W2 and W1.
    and aB selected, the report "ab", "aB" gets the same words for ab, with no mention of Ab.
 7. **Some ordinary writing is refused as a reason.** The Persian for flooding is spelled with
    U+200C, and so gets `:bad_reason`. The team would have to respell it.
+
+## 2027-01-07, a second review, at 7b6dc23
+**No bug found.**
+
+### What was tried
+This looked where the first review didn't, again through separate programs that add the package.
+- Every set of drops with every report, for six plots and each quota and number of reserves that
+  fits them. Of those 114,688 seasons, both audits with drops passed just the 127 that README.md's
+  check by hand passes, with the right replacements.
+- Plans built from a known answer, with one plot too few, just enough or one spare under the rank
+  that the selection guesses as its cutoff. Also identifiers of each length from 1 to 600 bytes,
+  which came out in the order that the `openssl` command gives them.
+- Earlier versions, for NOTES.md's rules 13 and 19. On 5,000 seasons each, 756f2e3 (before reserves)
+  and cab0070 (before forgiving case) gave today's results and error texts, byte for byte. So did
+  today's code built for WebAssembly and with `--dev`.
+- Fairness of the whole draw. Over 60,000 random keys, and 60,000 counted up from zero, the 120 ways
+  to draw two plots and a reserve from six came up evenly (chi-squared 126 and 116, where 119 is
+  expected).
+- Shapes that could be slow, on 90,000 to 500,000 plots: grid references, UUIDs, identifiers and
+  strata with long shared beginnings or ends, one huge stratum among 200,000 tiny or empty ones, and
+  a quota of 1 dropped 299,999 times. The slowest call took 1.9 s. Identifiers made to collide in
+  Stet's own Map weren't tried.
+- Sixteen tasks that share a plan, 200 times over, which gave the same answers with no growth in
+  memory. Errors with very long names, by `Log.line` and out of `main`, which keep their last words.
+  Getting at a key by a pattern, a Box, a Frozen, `==`, or a record saved as JSON or bytes, none of
+  which compiles.
+- `stet release --scripts` on a clean copy, and `stet prove deps` in an importer. Both pass.
+
+### More for the owner to decide
+These follow the seven gaps above, and use the same key and plan.
+
+8. **A reason can pass for more of the verdict, if it's printed as the demonstration prints it.**
+   Dropping W1 for `flooded), W2 (landslip` passes with the report W2, W4. The format in
+   demo/main.stet's `review` then shows `W1 (flooded), W2 (landslip)`, though W2 wasn't dropped. The
+   demonstration's own reason is fixed, so this only hurts someone who copies it. README.md's example
+   puts the reason in quotes, but shows just its first 1,000 bytes. Should a `Replacement` have a
+   safe text of its own, as the errors do?
+9. **A program from before reserves may need an edit.** One that calls `audit` and matches all four
+   of the old discrepancies runs at 756f2e3. Since reserves were added it doesn't compile until it
+   covers `:dropped_and_reported`, which `audit` never gives. That ticket said such programs "don't
+   have to mention reserves or drops", but it also asked for the new discrepancy, and the compiler
+   points to the match. So this isn't counted as a bug.
+10. **Some ordinary English and French is refused as a reason too,** as in gap 7. "Flooded.  No
+    access", with two spaces after the stop, gets `:bad_reason`, and so does a no-break space before
+    a colon. That's the rule, but it fails the whole audit until someone retypes the team's notes,
+    which is what the ticket on letter case set out to avoid.
