@@ -521,7 +521,7 @@ fn with_reason(reason: Str) -> Text { outcome(season(), [Drop { id: "W1", reason
 test with_reason {
   "inondé, 2 m" => "S4 W2 W4"
   ""            => "the reason for dropping plot W1 is empty"
-  "too  wet"    => "the reason for dropping plot W1 has a stray space"
+  "too  wet"    => "S4 W2 W4"
   "wet\n"       => "the reason for dropping plot W1 has the hidden character U+000A"
 }
 
@@ -790,11 +790,9 @@ test "a plot can't be dropped in one spelling and reported in another" {
 }
 
 test "a bad reason's fault spells its plot as it's listed" {
-  expect audit_forgiving(season(), [Drop { id: "w1", reason: "Too  wet" }], []) fails DropError(
-    found
-  )
+  expect audit_forgiving(season(), [Drop { id: "w1", reason: "  " }], []) fails DropError(found)
     and found
-      == :bad_reason(BadReason { drop: Drop { id: "W1", reason: "Too  wet" }, flaw: :stray_space })
+      == :bad_reason(BadReason { drop: Drop { id: "W1", reason: "  " }, flaw: :stray_space })
 }
 
 test "a drop never takes out another plot that differs only by case" {
@@ -888,4 +886,77 @@ test "a caller can store the exact calls by name" {
   reported = ids_of(revise(known_key, plots, quotas, []))
   expect confirm(known_key, known_key.commitment(), plots, quotas, reported) succeeds
   expect confirm_with_drops(known_key, known_key.commitment(), plots, quotas, [], reported) == []
+}
+
+// The season's wetland alone, which ranks W2, W1, W4, W5, W6, W3.
+fn six_plots() -> Plan {
+  Plan { plots, quotas } = season()
+  Plan { plots: plots[..6], quotas: quotas[..1] }
+}
+
+// Audits the six plots. Forgiving case has to make no difference.
+fn audit_six(drops: [Drop], reported: [Text]) -> List<Replacement> {
+  plan = six_plots()
+  expect ending_of(() => audit_forgiving(plan, drops, reported))
+    == ending_of(() => audit_plan(plan, drops, reported))
+  audit_plan(plan, drops, reported)
+}
+
+// Returns the revised selection of the six plots. Forgiving case has to make no difference, and the
+// audit has to refuse the same drops.
+fn revise_six(drops: [Drop]) -> List<Text> {
+  Plan { plots, quotas } = six_plots()
+  chosen = revised_selection(known_key, plots, quotas, drops) catch DropError(fault) {
+    expect revised_selection_forgiving_case(known_key, plots, quotas, drops) fails DropError(same)
+      and same == fault
+    expect audit_six(drops, []) fails DropError(same) and same == fault
+    fail fault
+  }
+
+  expect revised_selection_forgiving_case(known_key, plots, quotas, drops) == chosen
+  ids_of(chosen)
+}
+
+test "ordinary writing is accepted as a reason, but not as a name" {
+  writing: Text = each(
+    "Flooded.  No access",
+    " flooded ",
+    "Inondé\u{a0}: accès impossible",
+    "Inondé\u{202f}; accès",
+    "\u{622}\u{628}\u{200c}\u{6af}\u{631}\u{641}\u{62a}\u{6af}\u{6cc}",
+  )
+
+  dropped = [Drop { id: "W1", reason: writing }]
+  expect revise_six(dropped) == ["W2", "W4"]
+  expect audit_six(dropped, ["W2", "W4"])
+    == [Replacement { stratum: "wetland", dropped, surveyed: ["W4"] }]
+
+  (kind, id, stratum) = each((NameKind.plot, writing, "fen"), (NameKind.stratum, "F1", writing))
+  expect check_plan([Plot { id, stratum }], [Quota { stratum, count: 1 }]) fails :bad_name(bad)
+    and bad.kind == kind
+    and bad.name == writing
+}
+
+fn reason_flaw(reason: Str) -> NameFlaw? {
+  drop = Drop { id: "W1", reason }
+  _ = revise_six([drop]) catch DropError(:bad_reason(bad)) {
+    expect bad.drop == drop
+    return bad.flaw
+  }
+
+  none
+}
+
+test reason_flaw {
+  ""                     => :empty
+  "   "                  => :stray_space
+  " \n"                  => :stray_space
+  "\u{a0}\u{200b}"       => :hidden_character('\u{a0}')
+  "Flooded.  No\naccess" => :hidden_character('\n')
+  "\u{a0}wet\n"          => :hidden_character('\n')
+  "wet\t"                => :hidden_character('\t')
+  "wet\u{85}"            => :hidden_character('\u{85}')
+  "wet\u{2028}"          => :hidden_character('\u{2028}')
+  "wet\u{202e}"          => :hidden_character('\u{202e}')
+  "wet\u{2066}"          => :hidden_character('\u{2066}')
 }
