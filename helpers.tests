@@ -60,3 +60,10 @@ pub fn retyped(name: Str) -> Text {
 
 // Whether a reader of a printed list would see that `name` is there, and get it exactly right.
 pub fn survives_printing(name: Str) -> Bool { not name.is_empty() and retyped(name) == name }
+
+// Whether `c` is a control, a line break or a direction override, by Stet's own list. That also has
+// the three direction marks, which are ordinary writing, and some private code points.
+pub fn breaks_line(c: Char) -> Bool {
+  c.is_unsafe_to_print()
+    and c is not '\u{61c}' | '\u{200e}' | '\u{200f}' | '\u{10fe80}'..='\u{10feff}'
+}

@@ -1,5 +1,5 @@
 import siphash
-import ./helpers { retyped, survives_printing }
+import ./helpers { breaks_line, retyped, survives_printing }
 
 const strata: List<Text> = ["wetland", "slope", "meadow"]
 
@@ -959,4 +959,20 @@ test reason_flaw {
   "wet\u{2028}"          => :hidden_character('\u{2028}')
   "wet\u{202e}"          => :hidden_character('\u{202e}')
   "wet\u{2066}"          => :hidden_character('\u{2066}')
+}
+
+test "a reason is refused just when there's nothing to read, or it could break its line" (
+  pieces: List<NamePiece>,
+) {
+  reason = name_of(pieces) + each("", "\u{a0}", "\u{200f}", "\r", "\u{2069}")
+  if retyped(reason).is_empty() {
+    expect reason_flaw(reason) is some(flaw) and flaw == names.find_flaw(reason)
+  } else if reason.char_list().any(breaks_line) {
+    expect reason_flaw(reason) is some(:hidden_character(c))
+      and breaks_line(c)
+      and reason.char_list().has(c)
+  } else {
+    dropped = [Drop { id: "W1", reason }]
+    expect audit_six(dropped, ["W2", "W4"]).map(each => each.dropped) == [dropped]
+  }
 }

@@ -4,6 +4,7 @@ import ./keys { SurveyKey }
 import ./names { NameFlaw }
 import ./plan { Plot, PlanError, Quota, counted }
 import ./ranking
+import ./reasons
 import ./rules
 
 // A plot that couldn't be reached, and why, such as "flooded".
@@ -67,7 +68,7 @@ pub spec fn are_valid(key: SurveyKey, plots: [Plot], quotas: [Quota], drops: [Dr
 // Whether each drop is of a different plot on the list, and has a good reason.
 pub spec fn are_well_formed(plots: [Plot], drops: [Drop]) -> Bool {
   drops.all_distinct(drop => drop.id) and every drop in drops {
-    names.is_good(drop.reason) and any plot in plots { plot.id == drop.id }
+    reasons.is_good(drop.reason) and any plot in plots { plot.id == drop.id }
   }
 }
 
@@ -106,7 +107,7 @@ spec fn has_fault_of_form(plots: [Plot], drops: [Drop], fault: DropError) -> Boo
   match fault {
     :not_listed(id) => is_dropped(drops, id) and every plot in plots { plot.id != id }
     :dropped_twice(id) => drops.count(drop => drop.id == id) > 1
-    :bad_reason(BadReason { drop, flaw }) => drops.has(drop) and names.has_flaw(drop.reason, flaw)
+    :bad_reason(BadReason { drop, flaw }) => drops.has(drop) and reasons.has_flaw(drop.reason, flaw)
     :turn_never_came(_) | :too_many_drops(_) => false
   }
 }

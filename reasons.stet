@@ -1,0 +1,32 @@
+// The rule for a drop's reason. It's ordinary writing that's only read, and never ranked or
+// compared, so it just has to say something, and stay on its own line.
+
+import ./names { NameFlaw }
+
+// Whether `c` is a control, a line break or a direction override. The list is fixed, and mustn't
+// follow later versions of Unicode, or an old audit's verdict could change.
+table is_control(c: Char) -> Bool {
+  '\u{0}'..='\u{1f}'      => true
+  '\u{7f}'..='\u{9f}'     => true
+  '\u{2028}'..='\u{202e}' => true
+  '\u{2066}'..='\u{2069}' => true
+  else                    => false
+}
+
+// Whether a drop may give this reason.
+pub spec fn is_good(reason: Str) -> Bool {
+  has_something_to_read(reason) and every c in reason.chars.remaining() { not is_control(c) }
+}
+
+// Whether the reason really is bad in this way. One with nothing to read has a name's flaw.
+pub spec fn has_flaw(reason: Str, flaw: NameFlaw) -> Bool {
+  if has_something_to_read(reason) {
+    flaw is :hidden_character(c) and is_control(c) and reason.chars.remaining().has(c)
+  } else {
+    names.has_flaw(reason, flaw)
+  }
+}
+
+spec fn has_something_to_read(reason: Str) -> Bool {
+  any c in reason.chars.remaining() { c != ' ' and not names.is_hidden(c) }
+}
