@@ -29,7 +29,8 @@
 12. A plan with a bad name, as README.md defines it, is always refused, and a good name is never
     blamed as bad.
 13. A plan that's accepted keeps its plots, their order and its verdict in an audit, in every later
-    version. So the list of hidden characters never changes.
+    version. So neither the list of hidden characters nor the list that a reason can't hold ever
+    changes. The owner made one exception, for reasons that once failed by the rule for names.
 14. Reserves never change the selection.
 15. No stratum drops more plots than its published reserves, and no plot is dropped before its turn.
 16. One more accepted drop takes out just that plot and brings in just one, from the same stratum,
@@ -40,6 +41,8 @@
 19. A program that doesn't ask for case to be forgiven gets exact matching, and needs no edit.
 20. Forgiving case never takes one listed plot for another, so drops and reports that pass without
     it pass with it, with the same answer.
+21. A reason is refused only if it's bad as README.md defines it. Any other is returned exactly as
+    it was given.
 
 ## Other rules
 - A plan's identifiers and stratum names are compared byte for byte, with no trimming or case
@@ -57,6 +60,8 @@
   Beyond that, which one can depend on the order of the lists, and `check_plan` may name a different
   one from the other calls.
 - Drops with several faults are refused for just one of them, which can depend on their order.
+- A reason that has nothing to read gets the flaw that it would as a name, even if it holds a
+  control too. So a space and then a line feed has a stray space.
 - An error's text gives a plain name such as W1 as it is, and any other in quotes, with quotes,
   backslashes and control characters as `\xhh`. It cuts a name off after 1,000 bytes. The error
   itself holds the exact name.

@@ -81,9 +81,16 @@ one can be dropped too. Pass all the drops so far, in any order. They're refused
 |-|-|
 | `:not_listed(id)` | The identifier isn't on the plot list, byte for byte unless case is forgiven. |
 | `:dropped_twice(id)` | The plot is dropped more than once. |
-| `:bad_reason(BadReason { drop, flaw })` | The reason is bad by the rule for names, below. |
+| `:bad_reason(BadReason { drop, flaw })` | The reason is bad, as below. |
 | `:turn_never_came(id)` | The undropped plots that rank before it already fill the quota. |
 | `:too_many_drops(Excess { quota, dropped })` | More of a stratum's plots are dropped than it has reserves. Strata never share reserves. |
+
+A reason is ordinary writing, in any language and with any spacing, and is returned exactly as it
+was given. It's bad only if:
+- it has nothing to read, being empty or all spaces and hidden characters (see Names), and then it
+  gets the flaw that a name would; or
+- it holds a control, a line break or a direction override: U+0000–001F, 007F–009F, 2028–202E or
+  2066–2069. Its flaw is then `:hidden_character`, with such a character. This list is fixed too.
 
 An audit calls a plot that's both dropped and reported `:dropped_and_reported`. One that passes
 returns `Replacement { stratum, dropped, surveyed }` by stratum name, with the drops and the
@@ -185,6 +192,7 @@ For reserves and drops:
 - The drops for an accepted plan are refused exactly when they have one of the five faults above.
   The fault that's given is true, and so are its numbers. So no stratum drops more than its
   reserves.
+- A reason is bad exactly as described above, and any good name is a good reason.
 - After drops, each stratum yields exactly its quota, and no plot is selected twice, outside its
   stratum or after it's dropped. The plots are in the usual order.
 - A plot comes in only if it's one of the reserves, and every plot before it in its stratum is
@@ -210,8 +218,9 @@ With case forgiven:
 - Drops and reports that pass the ordinary calls also pass these, with the same result.
 
 ## What's only tested
-- That the package's list of hidden characters is the one above. The proofs take the list as given,
-  and a test compares it with Unicode's tables at every code point.
+- That the package's lists of hidden characters, and of those that a reason can't hold, are the ones
+  above. The proofs take the lists as given, and tests compare them with Unicode's tables and Stet's
+  own at every code point.
 - The wording of errors, and that it's safe to print whatever names and reasons a team chose. The
   proofs stop at the `PlanError`, the `DropError` or the `Discrepancy`.
 - That the hashes match other programs' (OpenSSL and Python), on a few known values. The proofs take

@@ -11,6 +11,7 @@ import ./names
 import ./plan { Plot, Quota }
 import ./quadrat { rank, reserves, revised_selection, select }
 import ./ranking
+import ./reasons
 import ./revision { Drop, is_dropped, undropped }
 import ./rules
 import ./spelling { are_alike, as_listed }
@@ -202,6 +203,11 @@ spec fn swaps_one(before: [Plot], after: [Plot], lost: Plot) -> Bool {
     and (every plot in before { after.has(plot) == (plot != lost) })
     and after.count(plot => not before.has(plot)) == 1
     and every plot in after { before.has(plot) or plot.stratum == lost.stratum }
+}
+
+// Reasons once had to be good names, and an audit that passed then has to pass for good.
+pub proof fn good_name_is_good_reason(reason: Str) {
+  claim if names.is_good(reason) { reasons.is_good(reason) }
 }
 
 // Nothing is forgiven but the case of the letters A to Z.

@@ -30,3 +30,23 @@ pub spec fn has_flaw(reason: Str, flaw: NameFlaw) -> Bool {
 spec fn has_something_to_read(reason: Str) -> Bool {
   any c in reason.chars.remaining() { c != ' ' and not names.is_hidden(c) }
 }
+
+// Returns why the reason is bad, or none if it's good.
+pub fn find_flaw(reason: Str) -> NameFlaw? {
+  claim (result is none) == is_good(reason)
+  claim if result is some(flaw) { has_flaw(reason, flaw) }
+
+  if reason.chars.all(c => c == ' ' or names.is_hidden(c)) { return names.find_flaw(reason) }
+
+  spec chars = reason.chars.remaining()
+  spec var done = 0
+  for c in reason.chars {
+    invariant 0 <= done <= chars.size and _rest.chars.remaining() == chars[done..]
+    invariant every i in 0..done { not is_control(chars[i]) }
+
+    if is_control(c) { return :hidden_character(c) }
+    spec done += 1
+  }
+
+  none
+}

@@ -18,7 +18,7 @@ pub type DropError =
   | turn_never_came(Text)
   | too_many_drops(Excess)
 
-// A drop whose reason is bad by the rule for names.
+// A drop whose reason has nothing to read, or holds a character that could break its line.
 pub data BadReason { drop: Drop, flaw: NameFlaw }
 
 // A stratum with more plots dropped than it has reserves.
@@ -179,7 +179,7 @@ fn dropped_ids(plots: [Plot], drops: [Drop]) -> Set<Str> fails DropError {
 
     if not listed.has(drop.id) { fail :not_listed(drop.id) }
     if not seen.add(drop.id) { fail :dropped_twice(drop.id) }
-    if names.find_flaw(drop.reason) is some(flaw) { fail :bad_reason(BadReason { drop, flaw }) }
+    if reasons.find_flaw(drop.reason) is some(flaw) { fail :bad_reason(BadReason { drop, flaw }) }
   }
 
   seen
