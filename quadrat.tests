@@ -209,10 +209,10 @@ fn verdict(key: SurveyKey, count: Size, reported: [Text]) -> Text {
 test verdict {
   known_key, 2, ["marais-é", "W1"] => "confirmed"
   known_key, 0, []                 => "confirmed"
-  known_key, 2, ["W1", ""]         => `plot "" was reported, but the key doesn't select it`
+  known_key, 2, ["W1", ""]         => `plot "" was reported, but the key doesn't select it: its identifier is empty`
   known_key, 1, ["W1", "W9"]       => "plot W9 was reported, but the key doesn't select it"
   known_key, 1, ["w1"]             => "plot w1 was reported, but the key doesn't select it"
-  known_key, 1, ["W1 "]            => `plot "W1 " was reported, but the key doesn't select it`
+  known_key, 1, ["W1 "]            => `plot "W1 " was reported, but the key doesn't select it: its identifier has a stray space`
   known_key, 2, ["W1", "W1"]       => "plot W1 was reported more than once"
   known_key, 2, ["W1"]             => `plot "marais-é" is selected, but wasn't reported`
   known_key, 4, []                 => "stratum wetland has a quota of 4, but only 3 plots"
@@ -222,6 +222,7 @@ test verdict {
 test "a report can't make its failed audit read as confirmed" {
   expect verdict(known_key, 1, ["W9\r\u{1b}[2Kconfirmed\u{1b}[8m"])
     == `plot "W9\x0d\x1b[2Kconfirmed\x1b[8m" was reported, but the key doesn't select it`
+      + ": its identifier has the hidden character U+000D"
 }
 
 test "a failed audit names the plot that's at fault, wherever it is" (key: SurveyKey) {
@@ -486,7 +487,7 @@ test after_floods {
   season(0, 2), ["W2"]               => "plot W2 was dropped, but its turn never came"
   season(), ["W9"]                   => "plot W9 was dropped, but isn't on the plot list"
   season(), ["w1"]                   => "plot w1 was dropped, but isn't on the plot list"
-  season(), ["W1 "]                  => `plot "W1 " was dropped, but isn't on the plot list`
+  season(), ["W1 "]                  => `plot "W1 " was dropped, but isn't on the plot list: its identifier has a stray space`
   season(), ["W2", "W1", "W4", "W5"] => "stratum wetland has 4 drops, but only 3 reserves"
   season(), ["S4", "S2"]             => "stratum slope has 2 drops, but only 1 reserve"
   season(2, 0), ["W1"]               => "stratum wetland has 1 drop, but only 0 reserves"
@@ -759,7 +760,7 @@ test forgiving_floods {
   season(), ["w1", "W1"]  => "plot W1 was dropped more than once"
   season(), ["w4"]        => "plot W4 was dropped, but its turn never came"
   season(), ["w9"]        => "plot w9 was dropped, but isn't on the plot list"
-  season(), ["w1 "]       => `plot "w1 " was dropped, but isn't on the plot list`
+  season(), ["w1 "]       => `plot "w1 " was dropped, but isn't on the plot list: its identifier has a stray space`
   season(), ["s4", "s2"]  => "stratum slope has 2 drops, but only 1 reserve"
   small_letters(), []     => "w6 w4"
   small_letters(), ["W6"] => "w4 w2"
@@ -975,4 +976,36 @@ test "a reason is refused just when there's nothing to read, or it could break i
     dropped = [Drop { id: "W1", reason }]
     expect audit_six(dropped, ["W2", "W4"]).map(each => each.dropped) == [dropped]
   }
+}
+
+// Expects a report of `id`, and a drop of it, to get the usual fault. Returns their texts.
+fn unknown_id_texts(id: Str) -> (Text, Text) {
+  Plan { plots, quotas } = six_plots()
+  reported: List<Text> = ["W2", id]
+  not_selected = Discrepancy.not_selected(id)
+  expect audit(known_key, known_key.commitment(), plots, quotas, reported) fails Discrepancy(found)
+    and found == not_selected
+  expect audit_six([], reported) fails Discrepancy(found) and found == not_selected
+  expect forgiving(six_plots(), reported) == "{not_selected}"
+
+  not_listed = DropError.not_listed(id)
+  expect revise_six(flooded([id])) fails DropError(found) and found == not_listed
+  ("{not_selected}", "{not_listed}")
+}
+
+test "an error says what's wrong with an identifier that looks like a plot's" {
+  (id, shown, why) = each(
+    ("\u{feff}W1", "\"\u{feff}W1\"", ": its identifier has the hidden character U+FEFF"),
+    ("W1\u{200b}", "\"W1\u{200b}\"", ": its identifier has the hidden character U+200B"),
+    ("W1\u{a0}", "\"W1\u{a0}\"", ": its identifier has the hidden character U+00A0"),
+    ("W1 ", `"W1 "`, ": its identifier has a stray space"),
+    ("", `""`, ": its identifier is empty"),
+    ("W9", "W9", ""),
+  )
+
+  expect unknown_id_texts(id)
+    == (
+      "plot {shown} was reported, but the key doesn't select it{why}",
+      "plot {shown} was dropped, but isn't on the plot list{why}",
+    )
 }
