@@ -67,3 +67,24 @@ pub fn breaks_line(c: Char) -> Bool {
   c.is_unsafe_to_print()
     and c is not '\u{61c}' | '\u{200e}' | '\u{200f}' | '\u{10fe80}'..='\u{10feff}'
 }
+
+// What a reader has to be told of `name`, which is the first thing in it that printing would lose.
+pub fn what_is_unseen(name: Str) -> Text? {
+  if survives_printing(name) { return none }
+  if name.is_empty() { return "is empty" }
+
+  chars = name.char_list()
+  for at, c in chars {
+    if c == ' ' and (at == 0 or chars[at - 1] == ' ') { break }
+    if c != ' ' and not survives_printing("{c}") {
+      return "has the hidden character U+{Int(c).hex(4).upper_ascii()}"
+    }
+  }
+
+  "has a stray space"
+}
+
+// How an error has to end, if it's about an identifier that names no plot.
+pub fn note_on(id: Str) -> Text {
+  if what_is_unseen(id) is some(unseen) { ": its identifier {unseen}" } else { "" }
+}

@@ -1,5 +1,5 @@
 import siphash
-import ./helpers { breaks_line, retyped, survives_printing }
+import ./helpers { breaks_line, retyped, survives_printing, what_is_unseen }
 
 const strata: List<Text> = ["wetland", "slope", "meadow"]
 
@@ -1008,4 +1008,30 @@ test "an error says what's wrong with an identifier that looks like a plot's" {
       "plot {shown} was reported, but the key doesn't select it{why}",
       "plot {shown} was dropped, but isn't on the plot list{why}",
     )
+}
+
+// Wherever a team can put a name.
+type Slot = plot | stratum | quota | drop | report
+
+test "whichever error a name causes, it tells the reviewer what the screen won't show" (
+  before: List<NamePiece>,
+  after: List<NamePiece>,
+) {
+  name = name_of(before) + each("W1", "w1", "") + name_of(after)
+  unseen = what_is_unseen(name) else return
+  var plan = six_plots(), drops = List<Drop>(), reported: List<Text> = ["W2", "W1"]
+  match each(Slot.all) {
+    :plot => plan.plots[0].id = name
+    :stratum => plan.plots[0].stratum = name
+    :quota => plan.quotas[0].stratum = name
+    :drop => drops = flooded([name])
+    :report => reported[1] = name
+  }
+
+  for text in [
+    ending_of(() => audit_plan(plan, drops, reported)),
+    ending_of(() => audit_forgiving(plan, drops, reported)),
+  ] {
+    expect text.contains(unseen) or (name.is_empty() and text.ends_with("has an empty name"))
+  }
 }

@@ -1,4 +1,4 @@
-import ./helpers { expect_names, tricks }
+import ./helpers { expect_names, note_on, tricks }
 
 fn expect_discrepancies_name(id: Str) {
   expect_names("{Discrepancy.reported_twice(id)}", "plot ", id, " was reported more than once")
@@ -6,7 +6,7 @@ fn expect_discrepancies_name(id: Str) {
     "{Discrepancy.not_selected(id)}",
     "plot ",
     id,
-    " was reported, but the key doesn't select it",
+    " was reported, but the key doesn't select it{note_on(id)}",
   )
   expect_names("{Discrepancy.not_reported(id)}", "plot ", id, " is selected, but wasn't reported")
   expect_names(

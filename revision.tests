@@ -1,4 +1,4 @@
-import ./helpers { expect_names, tricks }
+import ./helpers { expect_names, note_on, tricks }
 
 test "a refusal's text names any plot or stratum, and is safe to print" (start: Text) {
   for trick in tricks {
@@ -7,7 +7,7 @@ test "a refusal's text names any plot or stratum, and is safe to print" (start: 
       "{DropError.not_listed(name)}",
       "plot ",
       name,
-      " was dropped, but isn't on the plot list",
+      " was dropped, but isn't on the plot list{note_on(name)}",
     )
     expect_names("{DropError.dropped_twice(name)}", "plot ", name, " was dropped more than once")
     expect_names(
