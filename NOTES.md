@@ -43,6 +43,7 @@
     it pass with it, with the same answer.
 21. A reason is refused only if it's bad as README.md defines it. Any other is returned exactly as
     it was given.
+22. An error about a bad name or identifier says why it's bad, since a screen may not show that.
 
 ## Other rules
 - A plan's identifiers and stratum names are compared byte for byte, with no trimming or case

@@ -133,7 +133,11 @@ a quota, is bad if:
 Every call that takes a plan refuses one that has a bad name, even in a stratum whose quota is 0. It
 fails with `:bad_name(BadName { kind, name, flaw })`, whose text reads like
 `stratum "fen\x09" has the hidden character U+0009 in its name`. Nothing is trimmed or changed for
-you. The rule doesn't apply to `rank`, or to the identifiers in a report.
+you. The rule doesn't apply to `rank`.
+
+A bad identifier in a report or a drop names no plot, so it gets `:not_selected` or `:not_listed`.
+It can look just like a plot's, so the text goes on to say why it isn't, as in
+`plot "W1" was reported, but the key doesn't select it: its identifier has the hidden character U+FEFF`.
 
 **No rule can catch all names that look alike,** such as a Latin and a Cyrillic A, or é written in
 two ways. Names are compared byte for byte, so those stay different names.

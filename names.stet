@@ -83,3 +83,18 @@ pub fn find_flaw(name: Str) -> NameFlaw? {
 
   if previous == ' ' { :stray_space } else { none }
 }
+
+// Says what's wrong, in words that follow their subject.
+pub fn describe(flaw: NameFlaw) -> LogLine {
+  match flaw {
+    :empty => "is empty"
+    :stray_space => "has a stray space"
+    :hidden_character(c) => "has the hidden character U+{Int(c).hex(4).upper_ascii()}"
+  }
+}
+
+// Ends an error about an identifier that names no plot. On a screen, a bad one can look just like a
+// plot's, so this says why it isn't.
+pub fn note_on(id: Str) -> LogLine {
+  if find_flaw(id) is some(flaw) { ": its identifier {describe(flaw)}" } else { "" }
+}

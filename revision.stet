@@ -28,16 +28,10 @@ pub data Excess { quota: Quota, dropped: Size }
 pub DropError is Shown {
   fn text(self) -> LogLine {
     match self {
-      :not_listed(id) => "plot {id} was dropped, but isn't on the plot list"
+      :not_listed(id) => "plot {id} was dropped, but isn't on the plot list{names.note_on(id)}"
       :dropped_twice(id) => "plot {id} was dropped more than once"
       :bad_reason(BadReason { drop, flaw }) => {
-        subject: LogLine = "the reason for dropping plot {drop.id}"
-        match flaw {
-          :empty => "{subject} is empty"
-          :stray_space => "{subject} has a stray space"
-          :hidden_character(c) =>
-            "{subject} has the hidden character U+{Int(c).hex(4).upper_ascii()}"
-        }
+        "the reason for dropping plot {drop.id} {names.describe(flaw)}"
       }
       :turn_never_came(id) => "plot {id} was dropped, but its turn never came"
       :too_many_drops(Excess { quota, dropped }) => {
