@@ -1035,3 +1035,29 @@ test "whichever error a name causes, it tells the reviewer what the screen won't
     expect text.contains(unseen) or (name.is_empty() and text.ends_with("has an empty name"))
   }
 }
+
+fn replacement_text(drops: [Drop], reported: [Text]) -> Text {
+  audit_six(drops, reported).map(each => "{each}").join("\n")
+}
+
+test "a replacement's text has its drops and its reserves, in rank order" {
+  drops = [Drop { id: "W4", reason: "access refused" }, Drop { id: "W1", reason: "flooded" }]
+  expect replacement_text(drops, ["W2", "W5"])
+    == `stratum wetland: dropped W1 ("flooded"), W4 ("access refused"), and surveyed W5`
+  expect replacement_text(flooded(["W1", "W2"]), ["W5", "W4"])
+    == `stratum wetland: dropped W2 ("flooded"), W1 ("flooded"), and surveyed W4, W5`
+}
+
+test "a reason can't pass for a second drop, and is never cut off" {
+  (reason, shown) = each(
+    ("flooded), W2 (landslip", "flooded), W2 (landslip"),
+    (`flooded"), W2 ("landslip`, `flooded\x22), W2 (\x22landslip`),
+    (`flooded\`, `flooded\x5c`),
+    (" Inondé\u{a0}:  \u{622}\u{628}\u{200c}", " Inondé\u{a0}:  \u{622}\u{628}\u{200c}"),
+    ("wet\u{200f}", `wet\xe2\x80\x8f`),
+    ("x".repeat(5000), "x".repeat(5000)),
+  )
+
+  expect replacement_text([Drop { id: "W1", reason }], ["W2", "W4"])
+    == "stratum wetland: dropped W1 (\"{shown}\"), and surveyed W4"
+}

@@ -17,7 +17,7 @@ test "a season under a known key" {
     "W2 is flooded, so the team visits M3, M1, S2, W1, W4",
     "After the survey, it reveals 000102030405060708090a0b0c0d0e0f",
     "An honest report: confirmed",
-    "  wetland: dropped W2 (flooded), and surveyed W4",
+    `  stratum wetland: dropped W2 ("flooded"), and surveyed W4`,
     "One that skips a plot: plot M3 is selected, but wasn't reported",
     "One that hides the drop: plot W4 was reported, but the key doesn't select it",
   ]
@@ -27,4 +27,12 @@ test "a season under a fresh key" {
   var stdout = FakeStdout.new()
   code = with Console = edit stdout, Log = FakeLog.new() { main() }
   expect code == 0 and stdout.out.contains("An honest report: confirmed")
+}
+
+test "a review doesn't show a reason as a second drop" {
+  key = SurveyKey.from_hex("000102030405060708090a0b0c0d0e0f") else panic("that's a key")
+  drops = [Drop { id: "W1", reason: "flooded), W2 (landslip" }]
+  verdict = review(key.reveal_hex(), "{key.commitment()}", drops, ["M3", "M1", "S2", "W2", "W4"])
+  expect verdict.lines()
+    == ["confirmed", `  stratum wetland: dropped W1 ("flooded), W2 (landslip"), and surveyed W4`]
 }
