@@ -27,7 +27,7 @@ pub fn expect_names(message: Str, before: Str, name: Str, after: Str) {
 }
 
 // Reads a bare word, or a quotation in which `\xhh` stands for a byte.
-fn read_name(shown: Str) -> List<u8>? {
+pub fn read_name(shown: Str) -> List<u8>? {
   if not shown.has('"') {
     return if shown.words().list() == [shown] { copy shown.bytes } else { none }
   }
