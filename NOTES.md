@@ -24,8 +24,9 @@
    isn't at fault. Faults come in this order: the key, the plan, the drops, the report.
 9. A key or a commitment reads back from its published text, and only hex digits are accepted.
 10. A key has no text form but `reveal_hex`.
-11. No identifier, stratum name or reason for a drop can rewrite an error's text on a reviewer's
-    screen.
+11. No identifier, stratum name or reason for a drop can rewrite the text of an error or a
+    replacement on a reviewer's screen, start a new line, or pass for another drop or another part
+    of the verdict.
 12. A plan with a bad name, as README.md defines it, is always refused, and a good name is never
     blamed as bad.
 13. A plan that's accepted keeps its plots, their order and its verdict in an audit, in every later
@@ -35,8 +36,8 @@
 15. No stratum drops more plots than its published reserves, and no plot is dropped before its turn.
 16. One more accepted drop takes out just that plot and brings in just one, from the same stratum,
     so no visit that's already made is wasted.
-17. An audit that passes shows the reviewer every drop with its reason, and every reserve that was
-    surveyed.
+17. An audit that passes shows the reviewer every drop with its whole reason, and every reserve
+    that was surveyed.
 18. Forgiving case never changes a plot's rank, which comes from its identifier as it's listed.
 19. A program that doesn't ask for case to be forgiven gets exact matching, and needs no edit.
 20. Forgiving case never takes one listed plot for another, so drops and reports that pass without

@@ -46,8 +46,7 @@ fn main() {
   // otherwise returns the replacements, whose reasons the reviewer has to judge.
   Console.print("key {key.reveal_hex()}")
   for each in quadrat.audit_with_drops(key, commitment, plots, quotas, drops, visited) {
-    for drop in each.dropped { Console.line("dropped {drop.id} ({drop.reason})") }
-    for id in each.surveyed { Console.line("surveyed the reserve {id}") }
+    Console.print("{each}")  // Not `Console.line`, which would cut a long reason off.
   }
 }
 ```
@@ -94,7 +93,16 @@ was given. It's bad only if:
 
 An audit calls a plot that's both dropped and reported `:dropped_and_reported`. One that passes
 returns `Replacement { stratum, dropped, surveyed }` by stratum name, with the drops and the
-reserves that were surveyed, both in rank order.
+reserves that were surveyed, both in rank order. Show it to the reviewer by its text, `"{each}"`:
+
+```text
+stratum wetland: dropped W1 ("flooded"), W4 ("access refused"), and surveyed W5
+```
+
+That's one line, with names written as errors write them. Each reason is whole and in double quotes,
+and its own quotes, backslashes and direction marks are escaped as `\xhh`, so a quote is `\x22`. The
+text is already safe to print, so use `Console.print`. `Console.line` and `Log.line` would quote it
+again, and cut it off after 1,000 bytes.
 
 **No audit can tell whether a reason is true, and the team knows which reserve is next.** So it
 could drop a plot just because it prefers that reserve. A plan should allow few reserves, and a
@@ -165,7 +173,8 @@ plan that a call is given, so they can't show that it's the published one, or th
 aren't the same piece of ground.
 
 For plans, selections and audits:
-- Every call in the package ends, and none panics. That includes reading hex and wording an error.
+- Every call in the package ends, and none panics. That includes reading hex and wording an error
+  or a replacement.
 - A plan is accepted exactly when it has none of the faults listed for `check_plan`. So a quota
   larger than its stratum is rejected, and no plots are returned.
 - A rejected plan really has the fault that its `PlanError` gives, in the plot or the stratum that
@@ -211,6 +220,8 @@ For reserves and drops:
 - An audit that passes returns a `Replacement` for each stratum that has a drop, in order of name.
   It lists exactly that stratum's drops with their reasons, and its reserves that were reported,
   both in rank order.
+- A reason, once it's put in quotes for a replacement's text, has no double quote inside them, and
+  none of U+0000–001F. Putting the line together from those is only tested.
 
 With case forgiven:
 - An identifier that's on the list counts as that plot. One that isn't counts as the plot that
@@ -225,8 +236,9 @@ With case forgiven:
 - That the package's lists of hidden characters, and of those that a reason can't hold, are the ones
   above. The proofs take the lists as given, and tests compare them with Unicode's tables and Stet's
   own at every code point.
-- The wording of errors, and that it's safe to print whatever names and reasons a team chose. The
-  proofs stop at the `PlanError`, the `DropError` or the `Discrepancy`.
+- The wording of errors and replacements, and that it's safe to print whatever names and reasons a
+  team chose. That includes saying why an identifier is bad, and that each reason reads back whole
+  from between its quotes. The proofs stop at the fault or the `Replacement`.
 - That the hashes match other programs' (OpenSSL and Python), on a few known values. The proofs take
   Stet's `siphash` and `sha256` as given, and rely on the claims of its libraries.
 - That each plot is about equally likely to be chosen, over 1,000 keys.

@@ -10,6 +10,42 @@ import ./rules
 // order.
 pub data Replacement { stratum: Text, dropped: List<Drop>, surveyed: List<Text> }
 
+// The errors' texts are LogLines, but one of those would cut a reason off after 1,000 bytes.
+pub Replacement is Shown {
+  fn text(self) -> Text {
+    drops = @dropped.map(drop => "{show_name(drop.id)} ({quote(drop.reason)})").join(", ")
+    reserves = @surveyed.map(id => show_name(id)).join(", ")
+    "stratum {show_name(@stratum)}: dropped {drops}, and surveyed {reserves}"
+  }
+}
+
+// Writes a name as an error does. Without the space, a LogLine would quote even a plain one.
+fn show_name(name: Str) -> Text {
+  line: LogLine = " {name}"
+  Str(line).trim_prefix(" ")
+}
+
+// Puts the whole reason in quotes, with the same escapes as a name.
+fn quote(reason: Str) -> Text {
+  // No reason can close its own quotes, or send a line feed or an escape to a terminal.
+  claim result.size >= 2 and result[0] == '"' and result[result.size - 1] == '"'
+  claim every i in 1..result.size - 1 { result[i] != '"' and result[i] >= ' ' }
+
+  var quoted = "\""
+  for c in reason.chars {
+    invariant quoted.size >= 1 and quoted[0] == '"'
+    invariant every i in 1..quoted.size { quoted[i] != '"' and quoted[i] >= ' ' }
+
+    if c is '"' | '\\' or c.is_unsafe_to_print() {
+      for byte in "{c}".bytes { quoted.add("\\x{byte.hex(2)}") }
+    } else {
+      quoted.push_char(c)
+    }
+  }
+
+  quoted + "\""
+}
+
 // Whether `found` has a Replacement for just the strata that have a drop, by name, and each is
 // right.
 pub spec fn are_right(

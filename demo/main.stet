@@ -60,10 +60,6 @@ fn review(key_hex: Str, commitment_hex: Str, drops: [Drop], visited: [Text]) -> 
 
   // No audit can tell whether a reason is true, so the reviewer has to read them.
   var verdict = "confirmed"
-  for each in replacements {
-    dropped = each.dropped.map(drop => "{drop.id} ({drop.reason})").join(", ")
-    verdict.add("\n  {each.stratum}: dropped {dropped}, and surveyed {each.surveyed.join(", ")}")
-  }
-
+  for each in replacements { verdict.add("\n  {each}") }
   verdict
 }
