@@ -740,7 +740,8 @@ test "a plot never stands in for another that differs only by case" {
 
 test "a reported identifier that fits several plots names none, even if just one is selected" {
   plan = wetland_plan(["Ab", "aB"], each(1, 2))
-  expect forgiving(plan, ["ab"]) == "plot ab was reported, but the key doesn't select it"
+  expect forgiving(plan, ["ab"])
+    == "plot ab was reported, but could be Ab or aB, so spell it as it's listed"
 }
 
 // Like `after_floods`, with case forgiven.
@@ -803,7 +804,8 @@ test "a drop never takes out another plot that differs only by case" {
   expect forgiving_floods(plan, ["w1"]) == "plot w1 was dropped, but its turn never came"
 
   plan.plots = wetland_plan(["Ab", "aB"], 1).plots
-  expect forgiving_floods(plan, ["ab"]) == "plot ab was dropped, but isn't on the plot list"
+  expect forgiving_floods(plan, ["ab"])
+    == "plot ab was dropped, but could be Ab or aB, so spell it as it's listed"
 }
 
 // Each bit of `capitals` says whether one of the word's letters is a capital.
@@ -1060,4 +1062,44 @@ test "a reason can't pass for a second drop, and is never cut off" {
 
   expect replacement_text([Drop { id: "W1", reason }], ["W2", "W4"])
     == "stratum wetland: dropped W1 (\"{shown}\"), and surveyed W4"
+}
+
+// Under the known key, these three rank W3, aB, Ab.
+fn twins(ids: [Str] = ["Ab", "aB", "W3"]) -> Plan {
+  var plan = wetland_plan(ids, 2)
+  plan.quotas[0].reserves = 1
+  plan
+}
+
+test "an identifier that fits several plots isn't called unselected or unlisted" {
+  expect forgiving(twins(), ["w3", "ab"])
+    == "plot ab was reported, but could be Ab or aB, so spell it as it's listed"
+  expect forgiving_floods(twins(), ["ab"])
+    == "plot ab was dropped, but could be Ab or aB, so spell it as it's listed"
+}
+
+test "a listed spelling names its own plot, whatever else is like it" {
+  expect forgiving(twins(), ["w3", "aB"]) == "confirmed"
+  expect forgiving(twins(), ["w3", "Ab"]) == "plot Ab was reported, but the key doesn't select it"
+  expect forgiving_floods(twins(), ["aB"]) == "W3 Ab"
+}
+
+test "an unclear identifier gets the usual faults unless case is forgiven" {
+  Plan { plots, quotas } = twins()
+  expect audit(known_key, known_key.commitment(), plots, quotas, ["W3", "ab"]) fails Discrepancy(
+    found
+  ) and found == :not_selected("ab")
+  expect audit_plan(twins(), [], ["W3", "ab"]) fails Discrepancy(found)
+    and found == :not_selected("ab")
+  expect after_floods(twins(), ["ab"]) == "plot ab was dropped, but isn't on the plot list"
+}
+
+test "an unclear identifier comes after the key, the plan and any drop before it" {
+  zeros = keys.SurveyKey { bytes: [0; 16] }
+  expect forgiving(twins(), ["w3", "ab"], zeros)
+    == "the revealed key isn't the one that was committed to"
+  expect audit_forgiving(twins(), flooded(["ab"]), [], zeros) fails Discrepancy(:wrong_key)
+  expect audit_forgiving(twins(["Ab", "aB"]), flooded(["ab"]), ["ab"]) fails PlanError(_)
+  expect audit_forgiving(twins(), flooded(["W9"]), ["w3", "ab"]) fails DropError(found)
+    and found == :not_listed("W9")
 }
