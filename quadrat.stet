@@ -240,6 +240,9 @@ pub fn revised_selection_forgiving_case(
     revised_selection(key, plots, quotas, dropped) fails DropError(same) and same == fault
   }
 
+  // An identifier that may stand for the right plot is never blamed as a wrong one.
+  claim if fails DropError(:not_listed(id)) { not spelling.is_unclear(plots, id) }
+
   revised_selection(key, plots, quotas, spelling.respell_drops(plots, drops))
 }
 
@@ -263,6 +266,9 @@ pub fn audit_forgiving_case(
   claim if fails Discrepancy(fault) {
     audit(key, commitment, plots, quotas, visited) fails Discrepancy(same) and same == fault
   }
+
+  // An identifier that may stand for the right plot is never blamed as a wrong one.
+  claim if fails Discrepancy(:not_selected(id)) { not spelling.is_unclear(plots, id) }
 
   audit(key, commitment, plots, quotas, spelling.respell_report(plots, reported))
 }
@@ -301,6 +307,10 @@ pub fn audit_with_drops_forgiving_case(
     audit_with_drops(key, commitment, plots, quotas, dropped, visited) fails Discrepancy(same)
       and same == fault
   }
+
+  // An identifier that may stand for the right plot is never blamed as a wrong one.
+  claim if fails DropError(:not_listed(id)) { not spelling.is_unclear(plots, id) }
+  claim if fails Discrepancy(:not_selected(id)) { not spelling.is_unclear(plots, id) }
 
   lost = spelling.respell_drops(plots, drops)
   ids = spelling.respell_report(plots, reported)

@@ -13,6 +13,11 @@ pub spec fn as_listed(plots: [Plot], id: Str) -> Str {
   if alike.size == 1 { alike[0].id } else { id }
 }
 
+// Whether `id` isn't on the list, and could stand for any of several plots.
+pub spec fn is_unclear(plots: [Plot], id: Str) -> Bool {
+  (every plot in plots { plot.id != id }) and plots.count(plot => are_alike(plot.id, id)) > 1
+}
+
 pub spec fn report_as_listed(plots: [Plot], reported: [Text]) -> [Text] {
   reported.map(id => Text(as_listed(plots, id)))
 }
