@@ -1,12 +1,7 @@
 # Notes
 
 ## Open questions
-- **What should forgiving case do for a plan that lists both "W1" and "w1"?** The ticket on letter
-  case doesn't say. Such a plan is accepted today, so it can't be refused (rule 13), and its two
-  plots can't be merged or guessed between (rules 6 and 8). For now, an identifier that's on the
-  list exactly is that plot. One that isn't, and fits several, as "ab" fits "Ab" and "aB", names no
-  plot, even if just one of them is selected. It gets `:not_selected` or `:not_listed`, since a new
-  fault would make callers edit their matches. The plan's other plots are forgiven as usual.
+None.
 
 ## Rules that must always hold
 1. Each stratum yields exactly its quota of plots, after drops too.
@@ -39,12 +34,16 @@
 17. An audit that passes shows the reviewer every drop with its whole reason, and every reserve
     that was surveyed.
 18. Forgiving case never changes a plot's rank, which comes from its identifier as it's listed.
-19. A program that doesn't ask for case to be forgiven gets exact matching, and needs no edit.
+19. A program that doesn't ask for case to be forgiven gets exact matching, and needs no edit. So its
+    calls get no new type of failure, and their faults no new case.
 20. Forgiving case never takes one listed plot for another, so drops and reports that pass without
     it pass with it, with the same answer.
 21. A reason is refused only if it's bad as README.md defines it. Any other is returned exactly as
     it was given.
 22. An error about a bad name or identifier says why it's bad, since a screen may not show that.
+23. With case forgiven, a listed spelling always names its own plot, and nothing is guessed. An
+    identifier that isn't listed and fits several plots gets a fault of its own, even if just one of
+    them is selected, and is never called unselected or unlisted.
 
 ## Other rules
 - A plan's identifiers and stratum names are compared byte for byte, with no trimming or case

@@ -59,7 +59,7 @@ fn main() {
 | `reserves(key, plots, quotas)` | Returns the reserves, by stratum name and then in the order that they'd be used. |
 | `revised_selection(key, plots, quotas, drops)` | Returns each stratum's lowest-ranked plots that aren't dropped, as many as its quota, in `select`'s order. It fails with a `PlanError` or a `DropError`. |
 | `audit_with_drops(key, commitment, plots, quotas, drops, reported)` | Audits a report against the revised selection, and returns a `Replacement` for each stratum that has a drop. It blames the key first, then the plan, the drops and the report. |
-| `revised_selection_forgiving_case`, `audit_forgiving_case`, `audit_with_drops_forgiving_case` | Take the same arguments as the calls without that ending, and forgive letter case in the drops and the report, as below. |
+| `revised_selection_forgiving_case`, `audit_forgiving_case`, `audit_with_drops_forgiving_case` | Take the same arguments as the calls without that ending, and forgive letter case in the drops and the report, as below. They can also fail with an `UnclearId`. |
 | `rank(key, id)` | Returns one plot's rank. |
 | `SurveyKey.from_hex(text)`, `Commitment.from_hex(text)` | Read what a team published, or return none. |
 
@@ -102,7 +102,8 @@ stratum wetland: dropped W1 ("flooded"), W4 ("access refused"), and surveyed W5
 That's one line, with names written as errors write them. Each reason is whole and in double quotes,
 and its own quotes, backslashes and direction marks are escaped as `\xhh`, so a quote is `\x22`. The
 text is already safe to print, so use `Console.print`. `Console.line` and `Log.line` would quote it
-again, and cut it off after 1,000 bytes.
+again, and cut it off after 1,000 bytes. Only the plain `"` ends a reason: marks that look like it,
+such as ”, are ordinary writing, and are left as they are.
 
 **No audit can tell whether a reason is true, and the team knows which reserve is next.** So it
 could drop a plot just because it prefers that reserve. A plan should allow few reserves, and a
@@ -121,11 +122,18 @@ quadrat.audit_forgiving_case(key, commitment, plots, quotas, ["w1", "s4", "W2"])
   to match. The plan and the reasons are read as usual.
 - It counts as its plot, so "w1" and "W1" together are W1 reported twice, dropped twice, or both
   dropped and reported. A plot's rank still comes from its identifier as it's listed.
-- Results and faults spell a plot as the list does. An identifier that names no plot gets
+- Results and faults spell a plot as the list does. An identifier that fits no plot gets
   `:not_selected` or `:not_listed`, spelled as it was given. Faults come in the usual order.
+- One that isn't on the list and fits several plots, as "ab" fits "Ab" and "aB", is never guessed
+  at. In place of those two faults it gets `UnclearId { source, id, first, second }`, where `source`
+  is `:drop` or `:report`, `id` is as it was given, and `first` and `second` are the first two of
+  those plots by their bytes. Its text reads like
+  `plot ab was reported, but could be Ab or aB, so spell it as it's listed`.
 
-**Plots that differ only by case have to be spelled exactly.** If a plan lists both "Ab" and "aB",
-each of those names its own plot, and "ab" names neither. Its other plots are forgiven as usual.
+**If a plan lists both "W1" and "w1", a slip of case names the other plot.** A listed spelling always
+names its own plot, so if W1 floods and the notes say "w1", it's w1 that's dropped, with no warning.
+Such a plan is allowed, and its other plots are forgiven as usual, but it's safer not to have
+identifiers that differ only by case.
 
 ## Names
 A printed list has to show all of each name, or one plot could be listed twice, and a reviewer who
@@ -229,6 +237,9 @@ With case forgiven:
   order of the list doesn't matter.
 - Each call gives the result or the fault that you'd get by retyping those identifiers as they're
   listed, changing nothing else, and making the ordinary call. So all the rules above still hold.
+- The one exception is that `:not_listed` or `:not_selected` becomes an `UnclearId`, exactly when
+  its identifier isn't on the list and fits several plots. That fault has the same identifier, says
+  rightly whether it's a drop's or the report's, and gives the first two of those plots.
 - A plot's rank comes from its identifier as it's listed, however a drop spells it.
 - Drops and reports that pass the ordinary calls also pass these, with the same result.
 

@@ -34,6 +34,8 @@ pub type BadReason = revision.BadReason
 pub type Excess = revision.Excess
 pub type Replacement = replacements.Replacement
 pub type Discrepancy = report.Discrepancy
+pub type UnclearId = spelling.UnclearId
+pub type IdSource = spelling.IdSource
 
 // Fails just when `select` would. It needs no key, so a plan can be checked before it's published.
 pub fn check_plan(plots: [Plot], quotas: [Quota]) fails PlanError {
@@ -217,13 +219,14 @@ pub fn audit_with_drops(
 }
 
 // Like `revised_selection`, but a drop's identifier may differ from its plot's in the case of the
-// letters A to Z. The result and the faults spell a plot as it's listed.
+// letters A to Z. The result and the faults spell a plot as it's listed. An identifier that fits
+// several plots, and isn't one of them exactly, fails with an UnclearId.
 pub fn revised_selection_forgiving_case(
   key: SurveyKey,
   plots: [Plot],
   quotas: [Quota],
   drops: [Drop],
-) -> List<Plot> fails PlanError | DropError {
+) -> List<Plot> fails PlanError | DropError | UnclearId {
   spec dropped = spelling.drops_as_listed(plots, drops)
 
   claim never panics
@@ -242,8 +245,18 @@ pub fn revised_selection_forgiving_case(
 
   // An identifier that may stand for the right plot is never blamed as a wrong one.
   claim if fails DropError(:not_listed(id)) { not spelling.is_unclear(plots, id) }
+  claim if fails UnclearId(fault) {
+    spelling.has_fault(plots, fault)
+      and fault.source == :drop
+      and revised_selection(key, plots, quotas, dropped) fails DropError(:not_listed(id))
+      and id == fault.id
+  }
 
-  revised_selection(key, plots, quotas, spelling.respell_drops(plots, drops))
+  lost = spelling.respell_drops(plots, drops)
+  revised_selection(key, plots, quotas, lost) catch DropError(:not_listed(id)) {
+    spelling.check_clear(plots, :drop, id)
+    fail DropError.not_listed(id)
+  }
 }
 
 // Like `audit`, but forgives the case of the letters A to Z in the report's identifiers.
@@ -253,7 +266,7 @@ pub fn audit_forgiving_case(
   plots: [Plot],
   quotas: [Quota],
   reported: [Text],
-) fails PlanError | Discrepancy {
+) fails PlanError | Discrepancy | UnclearId {
   spec visited = spelling.report_as_listed(plots, reported)
 
   claim never panics
@@ -269,8 +282,18 @@ pub fn audit_forgiving_case(
 
   // An identifier that may stand for the right plot is never blamed as a wrong one.
   claim if fails Discrepancy(:not_selected(id)) { not spelling.is_unclear(plots, id) }
+  claim if fails UnclearId(fault) {
+    spelling.has_fault(plots, fault)
+      and fault.source == :report
+      and audit(key, commitment, plots, quotas, visited) fails Discrepancy(:not_selected(id))
+      and id == fault.id
+  }
 
-  audit(key, commitment, plots, quotas, spelling.respell_report(plots, reported))
+  ids = spelling.respell_report(plots, reported)
+  audit(key, commitment, plots, quotas, ids) catch Discrepancy(:not_selected(id)) {
+    spelling.check_clear(plots, :report, id)
+    fail Discrepancy.not_selected(id)
+  }
 }
 
 // Like `audit_with_drops`, but forgives the case of the letters A to Z in the identifiers of both
@@ -282,7 +305,7 @@ pub fn audit_with_drops_forgiving_case(
   quotas: [Quota],
   drops: [Drop],
   reported: [Text],
-) -> List<Replacement> fails PlanError | DropError | Discrepancy {
+) -> List<Replacement> fails PlanError | DropError | Discrepancy | UnclearId {
   spec dropped = spelling.drops_as_listed(plots, drops)
   spec visited = spelling.report_as_listed(plots, reported)
 
@@ -311,10 +334,26 @@ pub fn audit_with_drops_forgiving_case(
   // An identifier that may stand for the right plot is never blamed as a wrong one.
   claim if fails DropError(:not_listed(id)) { not spelling.is_unclear(plots, id) }
   claim if fails Discrepancy(:not_selected(id)) { not spelling.is_unclear(plots, id) }
+  claim if fails UnclearId(fault) {
+    spelling.has_fault(plots, fault) and match fault.source {
+      :drop => {
+        audit_with_drops(key, commitment, plots, quotas, dropped, visited) fails DropError(same)
+          and same == :not_listed(fault.id)
+      }
+      :report => {
+        audit_with_drops(key, commitment, plots, quotas, dropped, visited) fails Discrepancy(same)
+          and same == :not_selected(fault.id)
+      }
+    }
+  }
 
   lost = spelling.respell_drops(plots, drops)
   ids = spelling.respell_report(plots, reported)
-  audit_with_drops(key, commitment, plots, quotas, lost, ids)
+  audit_with_drops(key, commitment, plots, quotas, lost, ids) catch fault {
+    if fault is DropError(:not_listed(id)) { spelling.check_clear(plots, :drop, id) }
+    if fault is Discrepancy(:not_selected(id)) { spelling.check_clear(plots, :report, id) }
+    fail fault
+  }
 }
 
 // `groups` are the plots of each quota's stratum. The whole list is only there for the claims.

@@ -681,7 +681,7 @@ test "each accepted drop swaps just that plot for one of its stratum" (
 fn forgiving(plan: Plan, reported: [Text], key: SurveyKey = known_key) -> Text {
   Plan { plots, quotas } = plan
   audit_forgiving_case(key, known_key.commitment(), plots, quotas, reported) catch e {
-    expect audit_forgiving(plan, [], reported, key) fails Discrepancy(found) and "{found}" == "{e}"
+    expect audit_forgiving(plan, [], reported, key) fails found and "{found}" == "{e}"
     return "{e}"
   }
 
@@ -748,7 +748,7 @@ test "a reported identifier that fits several plots names none, even if just one
 fn forgiving_floods(plan: Plan, ids: [Str]) -> Text {
   drops = flooded(ids)
   chosen = revised_selection_forgiving_case(known_key, plan.plots, plan.quotas, drops) catch e {
-    expect audit_forgiving(plan, drops, []) fails DropError(found) and "{found}" == "{e}"
+    expect audit_forgiving(plan, drops, []) fails found and "{found}" == "{e}"
     return "{e}"
   }
 
@@ -826,11 +826,18 @@ type Notes = List<Note> where it.size <= 16
 
 fn Note.id(self) -> Text { spelled(words[@word % 8], @capitals) }
 
-// The plot that an identifier counts as, in NOTES.md's words, with none of the package's code.
+// The plots that an identifier could be, in README.md's words, with none of the package's code.
+fn plain_fits(plots: [Plot], id: Str) -> List<Text> {
+  if plots.any(plot => plot.id == id) { return [id] }
+  ids_of(plots).filter(listed => listed.bytes.equals_no_case_ascii(id)).sorted()
+}
+
 fn plain_spelling(plots: [Plot], id: Str) -> Text {
-  if plots.any(plot => plot.id == id) { return id }
-  fits = plots.filter(plot => plot.id.bytes.equals_no_case_ascii(id))
-  if fits.size == 1 { fits[0].id } else { id }
+  if plain_fits(plots, id) is [only] { only } else { id }
+}
+
+fn plain_check_clear(plots: [Plot], source: IdSource, id: Str) {
+  if plain_fits(plots, id) is [first, second, ..] { fail UnclearId { source, id, first, second } }
 }
 
 // What can happen to an identifier as it's typed up.
@@ -840,7 +847,9 @@ fn typed_up(id: Str, typing: Typing) -> Text {
   if typing is :recased(capitals) { spelled(id.lower_ascii(), capitals) } else { id }
 }
 
-fn ending_of(call: fn() -> List<Replacement> fails PlanError | DropError | Discrepancy) -> Text {
+fn ending_of(
+  call: fn() -> List<Replacement> fails PlanError | DropError | Discrepancy | UnclearId,
+) -> Text {
   found = call() catch e { return "{e}" }
   "confirmed {found}"
 }
@@ -872,7 +881,14 @@ test "forgiving case is the same as retyping each identifier as it's listed" (
 
   dropped = drops.map(drop => Drop { ..drop, id: plain_spelling(plots, drop.id) })
   visited = reported.map(id => plain_spelling(plots, id))
-  expected = ending_of(() => audit_with_drops(key, commitment, plots, quotas, dropped, visited))
+  expected = ending_of(() => {
+    audit_with_drops(key, commitment, plots, quotas, dropped, visited) catch fault {
+      if fault is DropError(:not_listed(id)) { plain_check_clear(plots, :drop, id) }
+      if fault is Discrepancy(:not_selected(id)) { plain_check_clear(plots, :report, id) }
+      fail fault
+    }
+  })
+
   for list in [plots, plots.reversed()] {
     expect expected == ending_of(() => {
       audit_with_drops_forgiving_case(key, commitment, list, quotas, drops, reported)
@@ -1078,6 +1094,29 @@ test "an identifier that fits several plots isn't called unselected or unlisted"
     == "plot ab was dropped, but could be Ab or aB, so spell it as it's listed"
 }
 
+test "an unclear identifier's fault gives the first two plots that it fits, in any order" {
+  (ids, first, second) =
+    each((["Ab", "aB", "W3"][..], "Ab", "aB"), (["Ab", "aB", "W3", "AB"][..], "AB", "Ab"))
+
+  var plan = twins(ids)
+  plan.plots.swap(0, each(0..ids.size))
+  plan.plots.swap(1, each(1..ids.size))
+  plan.plots.swap(2, each(2..ids.size))
+  Plan { plots, quotas } = plan
+
+  reported = UnclearId { source: :report, id: "ab", first, second }
+  expect audit_forgiving_case(known_key, known_key.commitment(), plots, quotas, [
+    "w3", "ab",
+  ]) fails UnclearId(found) and found == reported
+  expect audit_forgiving(plan, [], ["w3", "ab"]) fails UnclearId(found) and found == reported
+
+  dropped = UnclearId { ..reported, source: :drop }
+  drops = flooded(["ab"])
+  expect revised_selection_forgiving_case(known_key, plots, quotas, drops) fails UnclearId(found)
+    and found == dropped
+  expect audit_forgiving(plan, drops, ["w9", "ab"]) fails UnclearId(found) and found == dropped
+}
+
 test "a listed spelling names its own plot, whatever else is like it" {
   expect forgiving(twins(), ["w3", "aB"]) == "confirmed"
   expect forgiving(twins(), ["w3", "Ab"]) == "plot Ab was reported, but the key doesn't select it"
@@ -1094,7 +1133,7 @@ test "an unclear identifier gets the usual faults unless case is forgiven" {
   expect after_floods(twins(), ["ab"]) == "plot ab was dropped, but isn't on the plot list"
 }
 
-test "an unclear identifier comes after the key, the plan and any drop before it" {
+test "an unclear identifier comes after the key, the plan and any fault before it" {
   zeros = keys.SurveyKey { bytes: [0; 16] }
   expect forgiving(twins(), ["w3", "ab"], zeros)
     == "the revealed key isn't the one that was committed to"
@@ -1102,4 +1141,27 @@ test "an unclear identifier comes after the key, the plan and any drop before it
   expect audit_forgiving(twins(["Ab", "aB"]), flooded(["ab"]), ["ab"]) fails PlanError(_)
   expect audit_forgiving(twins(), flooded(["W9"]), ["w3", "ab"]) fails DropError(found)
     and found == :not_listed("W9")
+  expect forgiving_floods(twins(), ["W9", "ab"])
+    == "plot W9 was dropped, but isn't on the plot list"
+  expect forgiving(twins(), ["W9", "ab"]) == "plot W9 was reported, but the key doesn't select it"
 }
+
+// A new case or a new type of failure would break this caller, so UnclearId is neither.
+fn blamed_by_exact_audit(drops: [Drop], reported: [Text]) -> Text {
+  _ = audit_plan(twins(), drops, reported) catch fault {
+    return match fault {
+      PlanError(_) | Discrepancy(:wrong_key) | DropError(:too_many_drops(_)) => "no plot"
+      DropError(:not_listed(id) | :dropped_twice(id) | :turn_never_came(id)) => id
+      DropError(:bad_reason(BadReason {
+        drop,
+        flaw: :empty | :stray_space | :hidden_character(_),
+      })) => drop.id
+      Discrepancy(:reported_twice(id) | :not_selected(id)) => id
+      Discrepancy(:not_reported(id) | :dropped_and_reported(id)) => id
+    }
+  }
+
+  "nothing"
+}
+
+expect blamed_by_exact_audit([], ["W3", "ab"]) == "ab"

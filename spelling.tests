@@ -1,3 +1,5 @@
+import ./helpers { expect_names, tricks }
+
 // `ids` are the whole plot list.
 fn respelled(ids: [Str], given: Str) -> Text {
   respell_report(ids.map(id => Plot { id, stratum: "fen" }), [given])[0]
@@ -36,5 +38,18 @@ test "only the letters A to Z are forgiven" {
       given = "1{pair.1}"
       expect respelled([listed], given) == if is_forgiven { listed } else { given }
     }
+  }
+}
+
+test "an unclear identifier's text names any plots, and is safe to print" (start: Text) {
+  (source, verb) = each((IdSource.drop, "dropped"), (IdSource.report, "reported"))
+  plain = UnclearId { source, id: "ab", first: "Ab", second: "aB" }
+  but = " was {verb}, but could be "
+  advice = ", so spell it as it's listed"
+  for trick in tricks {
+    name = start + trick
+    expect_names("{UnclearId { ..plain, id: name }}", "plot ", name, "{but}Ab or aB{advice}")
+    expect_names("{UnclearId { ..plain, first: name }}", "plot ab{but}", name, " or aB{advice}")
+    expect_names("{UnclearId { ..plain, second: name }}", "plot ab{but}Ab or ", name, advice)
   }
 }
