@@ -1,9 +1,10 @@
 // Selects from a million plots and audits the result, and prints how long each call took. It also
 // has a list of that size refused for a bad name, and replaces every plot of a large selection,
-// with exact identifiers and with their case forgiven.
+// with exact identifiers and with their case forgiven. Last come a very long reason, and an
+// identifier that fits every plot.
 
 import error
-import quadrat { BadName, Drop, Plot, Quota, Replacement, SurveyKey }
+import quadrat { BadName, Drop, Plot, Quota, Replacement, SurveyKey, UnclearId }
 
 const plot_count = 1_000_000
 
@@ -16,6 +17,8 @@ fn main() {
   replace_all(key, strata: 1, quota: 400_000)
   replace_all(key, strata: 100_000, quota: 5)
   forgive_all(key)
+  show_long_reason(key)
+  refuse_unclear(key)
 }
 
 fn run(key: SurveyKey, strata: Size, quota: Size) {
@@ -77,7 +80,14 @@ fn replace_all(key: SurveyKey, strata: Size, quota: Size) {
     fail error.other("the audit returned the wrong replacements")
   }
 
-  times = "reserves {reserves_time}, revised {revised_time}, audit {audit_time}"
+  text_start = Clock.monotonic()
+  texts = replacements.map(each => "{each}")
+  text_time = Clock.monotonic() - text_start
+  if texts.sum(text => text.count(` ("flooded"),`)) != drops.size {
+    fail error.other("the replacements' texts don't show every drop")
+  }
+
+  times = "reserves {reserves_time}, revised {revised_time}, audit {audit_time}, text {text_time}"
   Console.print("{quota} replaced in each of {strata}: {times}")
 }
 
@@ -111,4 +121,51 @@ fn forgive_all(key: SurveyKey) {
   Console.print(
     "case forgiven: revised {revised_time}, audit {audit_time}, with no drops {plain_time}"
   )
+}
+
+// The reason is 10 MB long, and a fifth of that has to be escaped.
+fn show_long_reason(key: SurveyKey) {
+  plots = ["W1", "W2"].map(id => Plot { id, stratum: "fen" })
+  quotas = [Quota { stratum: "fen", count: 1, reserves: 1 }]
+  drops = [Drop { id: "W2", reason: "\"沼\"\u{a0}  x".repeat(1_000_000) }]
+  shown = "\\x22沼\\x22\u{a0}  x".repeat(1_000_000)
+
+  start = Clock.monotonic()
+  found = quadrat.audit_with_drops(key, key.commitment(), plots, quotas, drops, ["W1"])
+  texts = found.map(each => "{each}")
+  Console.print("a long reason: audit and text {Clock.monotonic() - start}")
+  if texts != ["stratum fen: dropped W2 (\"{shown}\"), and surveyed W1"] {
+    fail error.other("the long reason wasn't shown whole")
+  }
+}
+
+// Every plot is 20 x's, with a capital for each bit that's set in its number, which is never 0.
+fn refuse_unclear(key: SurveyKey) {
+  plots = List.filled_by(plot_count, n => Plot { id: spelled(n + 1), stratum: "fen" })
+  quotas = [Quota { stratum: "fen", count: 1 }]
+  id = spelled(0)
+  expected = UnclearId {
+    source: :report,
+    id,
+    first: spelled(plot_count),
+    second: spelled(plot_count - 1),
+  }
+
+  start = Clock.monotonic()
+  quadrat.audit_forgiving_case(key, key.commitment(), plots, quotas, [id]) catch UnclearId(fault) {
+    Console.print("an identifier that fits every plot: audit {Clock.monotonic() - start}")
+    if fault == expected { return }
+    fail fault
+  }
+
+  fail error.other("an unclear identifier was accepted")
+}
+
+fn spelled(number: Size) -> Text {
+  var id = ""
+  for bit in reverse 0..20 {
+    id.push(if ((number >> bit) & 1) == 1 { 'X' } else { 'x' })
+  }
+
+  id
 }
