@@ -1,24 +1,9 @@
 import siphash
-import ./helpers { breaks_line, retyped, survives_printing, what_is_unseen }
-
-const strata: List<Text> = ["wetland", "slope", "meadow"]
-
-data Plan { plots: List<Plot>, quotas: List<Quota> }
-
-// Makes a valid plan, with a plot for each number and about `share` / 255 of each stratum wanted.
-fn plan_of(numbers: [u8], shares: [u8; 3]) -> Plan {
-  var plots = List<Plot>(), quotas = List<Quota>()
-  for at, number in numbers {
-    plots.push(Plot { id: "{number}/{at}", stratum: strata[number % 3] })
-  }
-
-  for at, stratum in strata {
-    size = plots.count(plot => plot.stratum == stratum)
-    quotas.push(Quota { stratum, count: (size * shares[at]).ceil_div(255) })
-  }
-
-  Plan { plots, quotas }
+import ./fixtures {
+  Plan, drops_of, flooded, ids_of, known_key, plan_of, season, six_plots, tied_first, tied_second,
+  wetland_plan, zero_key,
 }
+import ./helpers { breaks_line, retyped, survives_printing, what_is_unseen }
 
 // The selection in SPEC.md's words, with none of the package's code.
 fn plain_select(key: SurveyKey, plots: [Plot], quotas: [Quota]) -> List<Plot> {
@@ -153,10 +138,6 @@ test "an honest survey passes its audit" (key: SurveyKey, numbers: List<u8>, sha
   expect audit(key, key.commitment(), plots, quotas, reported) succeeds
 }
 
-// OpenSSL's SipHash puts these in the order "W1", "marais-é", "w1" under this key.
-const known_key = keys.SurveyKey { bytes: [0, 1, 2, 3, 4, 5, 6, 7, 8, 9, 10, 11, 12, 13, 14, 15] }
-const wetland: List<Plot> = ["w1", "marais-é", "W1"].map(id => Plot { id, stratum: "wetland" })
-
 // These are from OpenSSL. Nothing in an identifier is trimmed, folded, normalized or cut off.
 test rank {
   known_key, "W1"                 => 0x1ea8d09edac1052b
@@ -200,9 +181,12 @@ test "strata whose names look alike each get their own quota" (key: SurveyKey) {
   expect select(key, plots, quotas) == plain_select(key, plots, quotas)
 }
 
+// OpenSSL's SipHash puts these in the order "W1", "marais-é", "w1" under the known key.
+fn three_plots(count: Size) -> Plan { wetland_plan(["w1", "marais-é", "W1"], count) }
+
 fn verdict(key: SurveyKey, count: Size, reported: [Text]) -> Text {
-  quotas = [Quota { stratum: "wetland", count }]
-  audit(key, known_key.commitment(), wetland, quotas, reported) catch e { return "{e}" }
+  Plan { plots, quotas } = three_plots(count)
+  audit(key, known_key.commitment(), plots, quotas, reported) catch e { return "{e}" }
   "confirmed"
 }
 
@@ -259,11 +243,6 @@ test "another key is refused, even if it selects the same plots" {
   other.bytes[each(0..16)] ^= 1
   expect verdict(other, 3, ["w1", "marais-é", "W1"])
     == "the revealed key isn't the one that was committed to"
-}
-
-fn wetland_plan(ids: [Str], count: Size) -> Plan {
-  plots = ids.map(id => Plot { id, stratum: "wetland" })
-  Plan { plots, quotas: [Quota { stratum: "wetland", count }] }
 }
 
 fn bad_plot(name: Str, flaw: NameFlaw) -> PlanError {
@@ -339,8 +318,7 @@ test "a bad name comes before a plan's other faults, but after a wrong key" {
   plan = wetland_plan(ids, 9)
   expect_rejected(plan, bad_plot("W2 ", :stray_space))
 
-  zeros = keys.SurveyKey { bytes: [0; 16] }
-  expect audit(zeros, known_key.commitment(), plan.plots, plan.quotas, []) fails Discrepancy(
+  expect audit(zero_key, known_key.commitment(), plan.plots, plan.quotas, []) fails Discrepancy(
     :wrong_key
   )
 }
@@ -385,22 +363,8 @@ test "a plan is accepted just when its printed list can be typed back in" (
   expect survives_printing(name)
 }
 
-// Under the known key, the wetland ranks W2, W1, W4, W5, W6, W3, and the slope S4, S2, S1, S3.
-fn season(count: Size = 2, spare: Size = 3) -> Plan {
-  wet = List.filled_by(6, n => Plot { id: "W{n + 1}", stratum: "wetland" })
-  dry = List.filled_by(4, n => Plot { id: "S{n + 1}", stratum: "slope" })
-  quotas = [
-    Quota { stratum: "wetland", count, reserves: spare },
-    Quota { stratum: "slope", count: 1, reserves: 1 },
-  ]
-
-  Plan { plots: wet + dry, quotas }
-}
-
-fn ids_of(plots: [Plot]) -> List<Text> { plots.map(plot => plot.id) }
-
 test "reserves don't change the selection or its audit" {
-  Plan { plots, quotas } = season(spare: each(0..=4))
+  Plan { plots, quotas } = season(reserves: each(0..=4))
   expect check_plan(plots, quotas) succeeds
   expect ids_of(select(known_key, plots, quotas)) == ["S4", "W2", "W1"]
   expect audit(known_key, known_key.commitment(), plots, quotas, ["S4", "W2", "W1"]) succeeds
@@ -410,12 +374,12 @@ test "reserves don't change the selection or its audit" {
 }
 
 test "a plan is refused if a quota and its reserves exceed the stratum" {
-  plan = season(spare: each(5, 1 << 56))
+  plan = season(reserves: each(5, 1 << 56))
   expect_rejected(plan, :too_many_reserves(Shortfall { quota: plan.quotas[0], available: 6 }))
 }
 
 test "a quota that's too large by itself is blamed, and not its reserves" {
-  plan = season(count: each(7, 1 << 56), spare: each(1, 1 << 56))
+  plan = season(count: each(7, 1 << 56), reserves: each(1, 1 << 56))
   expect_rejected(plan, :quota_too_large(Shortfall { quota: plan.quotas[0], available: 6 }))
 }
 
@@ -431,17 +395,6 @@ test season_reserves {
   0, 2 => ["S2", "W2", "W1"]
 }
 
-// Makes a valid plan in which about `spares` / 255 of each stratum's other plots are reserves.
-fn plan_with_reserves(numbers: [u8], shares: [u8; 3], spares: [u8; 3]) -> Plan {
-  var plan = plan_of(numbers, shares)
-  for at, stratum in strata {
-    others = plan.plots.count(plot => plot.stratum == stratum) - plan.quotas[at].count
-    plan.quotas[at].reserves = (others * spares[at]).ceil_div(255)
-  }
-
-  plan
-}
-
 // The reserves in the ticket's words, with none of the package's code.
 fn plain_reserves(key: SurveyKey, plots: [Plot], quotas: [Quota]) -> List<Plot> {
   chosen = plain_select(key, plots, quotas)
@@ -455,14 +408,12 @@ test "the reserves agree with a plain version, in any order" (
   shares: [u8; 3],
   spares: [u8; 3],
 ) {
-  Plan { plots, quotas } = plan_with_reserves(numbers, shares, spares)
+  Plan { plots, quotas } = plan_of(numbers, shares, spares)
   expected = plain_reserves(key, plots, quotas)
   expect reserves(key, plots, quotas) == expected
   expect reserves(key, plots.reversed(), quotas.reversed()) == expected
   expect select(key, plots, quotas) == select(key, plots, plan_of(numbers, shares).quotas)
 }
-
-fn flooded(ids: [Str]) -> List<Drop> { ids.map(id => Drop { id, reason: "flooded" }) }
 
 // Returns the revised selection's identifiers, or why the drops were refused. The audit has to
 // agree.
@@ -527,14 +478,14 @@ test with_reason {
 }
 
 test "a tie between reserves goes to the lower identifier" {
-  first = "hcohgiapdppepgkh"
-  second = "igpemdgdnfleooml"
-  var plan = wetland_plan(each([first, second, "W1", "W2"], ["W2", "W1", second, first]), 2)
-  plan.quotas[0].reserves = 2
-  expect ids_of(reserves(known_key, plan.plots, plan.quotas)) == [first, second]
-  expect after_floods(plan, ["W1"]) == "W2 {first}"
-  expect after_floods(plan, ["W1", first]) == "W2 {second}"
-  expect after_floods(plan, ["W1", second]) == "plot {second} was dropped, but its turn never came"
+  ids: List<Str> =
+    each([tied_first, tied_second, "W1", "W2"], ["W2", "W1", tied_second, tied_first])
+  plan = wetland_plan(ids, 2, reserves: 2)
+  expect ids_of(reserves(known_key, plan.plots, plan.quotas)) == [tied_first, tied_second]
+  expect after_floods(plan, ["W1"]) == "W2 {tied_first}"
+  expect after_floods(plan, ["W1", tied_first]) == "W2 {tied_second}"
+  expect after_floods(plan, ["W1", tied_second])
+    == "plot {tied_second} was dropped, but its turn never came"
 }
 
 fn verdict_after(dropped: [Str], reported: [Text]) -> Text {
@@ -555,11 +506,12 @@ test verdict_after {
 }
 
 test "a wrong key comes before a bad plan or a bad drop" {
-  Plan { plots, quotas } = season(spare: each(3, 5))
-  zeros = keys.SurveyKey { bytes: [0; 16] }
+  Plan { plots, quotas } = season(reserves: each(3, 5))
   commitment = known_key.commitment()
   drops = flooded(["W9"])
-  expect audit_with_drops(zeros, commitment, plots, quotas, drops, []) fails Discrepancy(:wrong_key)
+  expect audit_with_drops(zero_key, commitment, plots, quotas, drops, []) fails Discrepancy(
+    :wrong_key
+  )
 }
 
 test "an audit lists only the strata that have a drop" {
@@ -592,10 +544,6 @@ fn plain_faults(key: SurveyKey, plan: Plan, lost: [Plot]) -> List<DropError> {
   }
 
   faults
-}
-
-fn drops_of(lost: [Plot]) -> List<Drop> {
-  lost.map(plot => Drop { id: plot.id, reason: "no path to {plot.id}" })
 }
 
 // The replacements in the ticket's words, with none of the package's code.
@@ -660,7 +608,7 @@ test "each accepted drop swaps just that plot for one of its stratum" (
   spares: [u8; 3],
   mishaps: Mishaps,
 ) {
-  plan = plan_with_reserves(List.filled_by(24, n => u8(n)), shares, spares)
+  plan = plan_of(List.filled_by(24, n => u8(n)), shares, spares)
   var lost = List<Plot>(), before = plain_select(key, plan.plots, plan.quotas)
   for mishap in mishaps {
     plot = match mishap {
@@ -690,9 +638,7 @@ fn forgiving(plan: Plan, reported: [Text], key: SurveyKey = known_key) -> Text {
 }
 
 fn small_letters() -> Plan {
-  var plan = wetland_plan(["w1", "w2", "w3", "w4", "w5", "w6"], 2)
-  plan.quotas[0].reserves = 1
-  plan
+  wetland_plan(["w1", "w2", "w3", "w4", "w5", "w6"], 2, reserves: 1)
 }
 
 fn pond() -> Plan { wetland_plan(["Étang-k[1]"], 1) }
@@ -723,9 +669,8 @@ test "a report's case isn't forgiven unless the caller asks" {
 
 test "a wrong key still comes first when case is forgiven" {
   ending: List<Text> = each(["w1", "W1"], ["w1", "w3"], ["w1", "w9"], [])
-  expect forgiving(season(spare: each(3, 5)), ["s4", "w2"] + ending, keys.SurveyKey {
-    bytes: [0; 16],
-  }) == "the revealed key isn't the one that was committed to"
+  expect forgiving(season(reserves: each(3, 5)), ["s4", "w2"] + ending, zero_key)
+    == "the revealed key isn't the one that was committed to"
 }
 
 // W1 ranks before w1.
@@ -798,13 +743,11 @@ test "a bad reason's fault spells its plot as it's listed" {
 }
 
 test "a drop never takes out another plot that differs only by case" {
-  var plan = wetland_plan(each(["W1", "w1"], ["w1", "W1"]), 1)
-  plan.quotas[0].reserves = 1
+  plan = wetland_plan(each(["W1", "w1"], ["w1", "W1"]), 1, reserves: 1)
   expect forgiving_floods(plan, ["W1"]) == "w1"
   expect forgiving_floods(plan, ["w1"]) == "plot w1 was dropped, but its turn never came"
 
-  plan.plots = wetland_plan(["Ab", "aB"], 1).plots
-  expect forgiving_floods(plan, ["ab"])
+  expect forgiving_floods(wetland_plan(["Ab", "aB"], 1, reserves: 1), ["ab"])
     == "plot ab was dropped, but could be Ab or aB, so spell it as it's listed"
 }
 
@@ -861,9 +804,8 @@ test "forgiving case is the same as retyping each identifier as it's listed" (
   stray: Note,
 ) {
   ids = Set.of(listed.map(note => note.id())).keys()
-  var plan = wetland_plan(ids.map(id => id[..]), ids.size / 2)
-  plan.quotas[0].reserves = ids.size / 2
-  Plan { plots, quotas } = plan
+  half = ids.size / 2
+  Plan { plots, quotas } = wetland_plan(ids.map(id => id[..]), half, reserves: half)
 
   lost = plain_select(key, plots, quotas).first_items(each(0, 2))
   chosen = plain_select(key, plots.filter(plot => not lost.has(plot)), quotas)
@@ -905,12 +847,6 @@ test "a caller can store the exact calls by name" {
   reported = ids_of(revise(known_key, plots, quotas, []))
   expect confirm(known_key, known_key.commitment(), plots, quotas, reported) succeeds
   expect confirm_with_drops(known_key, known_key.commitment(), plots, quotas, [], reported) == []
-}
-
-// The season's wetland alone, which ranks W2, W1, W4, W5, W6, W3.
-fn six_plots() -> Plan {
-  Plan { plots, quotas } = season()
-  Plan { plots: plots[..6], quotas: quotas[..1] }
 }
 
 // Audits the six plots. Forgiving case has to make no difference.
@@ -1081,11 +1017,7 @@ test "a reason can't pass for a second drop, and is never cut off" {
 }
 
 // Under the known key, these three rank W3, aB, Ab.
-fn twins(ids: [Str] = ["Ab", "aB", "W3"]) -> Plan {
-  var plan = wetland_plan(ids, 2)
-  plan.quotas[0].reserves = 1
-  plan
-}
+fn twins(ids: [Str] = ["Ab", "aB", "W3"]) -> Plan { wetland_plan(ids, 2, reserves: 1) }
 
 test "an identifier that fits several plots isn't called unselected or unlisted" {
   expect forgiving(twins(), ["w3", "ab"])
@@ -1134,10 +1066,9 @@ test "an unclear identifier gets the usual faults unless case is forgiven" {
 }
 
 test "an unclear identifier comes after the key, the plan and any fault before it" {
-  zeros = keys.SurveyKey { bytes: [0; 16] }
-  expect forgiving(twins(), ["w3", "ab"], zeros)
+  expect forgiving(twins(), ["w3", "ab"], zero_key)
     == "the revealed key isn't the one that was committed to"
-  expect audit_forgiving(twins(), flooded(["ab"]), [], zeros) fails Discrepancy(:wrong_key)
+  expect audit_forgiving(twins(), flooded(["ab"]), [], zero_key) fails Discrepancy(:wrong_key)
   expect audit_forgiving(twins(["Ab", "aB"]), flooded(["ab"]), ["ab"]) fails PlanError(_)
   expect audit_forgiving(twins(), flooded(["W9"]), ["w3", "ab"]) fails DropError(found)
     and found == :not_listed("W9")
