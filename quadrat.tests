@@ -1,4 +1,5 @@
 import siphash
+import ./cross_checks { audited, ending_of, expect_rejected, outcome, revised, verdict }
 import ./fixtures {
   Plan, drops_of, flooded, ids_of, known_key, plan_of, season, six_plots, tied_first, tied_second,
   wetland_plan, zero_key,
@@ -55,42 +56,6 @@ const sound_plan = Plan {
     Quota { stratum: "slope", count: 2 },
     Quota { stratum: "meadow", count: 0 },
   ],
-}
-
-fn expect_rejected(plan: Plan, fault: PlanError, reported: [Text] = []) {
-  Plan { plots, quotas } = plan
-  expect check_plan(plots, quotas) fails found and found == fault
-  expect select(known_key, plots, quotas) fails found and found == fault
-  expect reserves(known_key, plots, quotas) fails found and found == fault
-
-  // The plan's fault comes before that of a drop.
-  drops = flooded(["W9"])
-  expect revised_selection(known_key, plots, quotas, drops) fails PlanError(found)
-    and found == fault
-  expect audit(known_key, known_key.commitment(), plots, quotas, reported) fails PlanError(found)
-    and found == fault
-  expect audit_plan(plan, drops, reported) fails PlanError(found) and found == fault
-  expect audit_forgiving(plan, drops, reported) fails PlanError(found) and found == fault
-}
-
-fn audit_plan(plan: Plan, drops: [Drop], reported: [Text]) -> List<Replacement> {
-  audit_with_drops(known_key, known_key.commitment(), plan.plots, plan.quotas, drops, reported)
-}
-
-fn audit_forgiving(
-  plan: Plan,
-  drops: [Drop],
-  reported: [Text],
-  key: SurveyKey = known_key,
-) -> List<Replacement> {
-  audit_with_drops_forgiving_case(
-    key,
-    known_key.commitment(),
-    plan.plots,
-    plan.quotas,
-    drops,
-    reported,
-  )
 }
 
 test "a rejection names the plot that's listed twice" {
@@ -184,27 +149,21 @@ test "strata whose names look alike each get their own quota" (key: SurveyKey) {
 // OpenSSL's SipHash puts these in the order "W1", "marais-é", "w1" under the known key.
 fn three_plots(count: Size) -> Plan { wetland_plan(["w1", "marais-é", "W1"], count) }
 
-fn verdict(key: SurveyKey, count: Size, reported: [Text]) -> Text {
-  Plan { plots, quotas } = three_plots(count)
-  audit(key, known_key.commitment(), plots, quotas, reported) catch e { return "{e}" }
-  "confirmed"
-}
-
 test verdict {
-  known_key, 2, ["marais-é", "W1"] => "confirmed"
-  known_key, 0, []                 => "confirmed"
-  known_key, 2, ["W1", ""]         => `plot "" was reported, but the key doesn't select it: its identifier is empty`
-  known_key, 1, ["W1", "W9"]       => "plot W9 was reported, but the key doesn't select it"
-  known_key, 1, ["w1"]             => "plot w1 was reported, but the key doesn't select it"
-  known_key, 1, ["W1 "]            => `plot "W1 " was reported, but the key doesn't select it: its identifier has a stray space`
-  known_key, 2, ["W1", "W1"]       => "plot W1 was reported more than once"
-  known_key, 2, ["W1"]             => `plot "marais-é" is selected, but wasn't reported`
-  known_key, 4, []                 => "stratum wetland has a quota of 4, but only 3 plots"
+  three_plots(2), [], ["marais-é", "W1"] => "confirmed"
+  three_plots(0), [], []                 => "confirmed"
+  three_plots(2), [], ["W1", ""]         => `plot "" was reported, but the key doesn't select it: its identifier is empty`
+  three_plots(1), [], ["W1", "W9"]       => "plot W9 was reported, but the key doesn't select it"
+  three_plots(1), [], ["w1"], :exact     => "plot w1 was reported, but the key doesn't select it"
+  three_plots(1), [], ["W1 "]            => `plot "W1 " was reported, but the key doesn't select it: its identifier has a stray space`
+  three_plots(2), [], ["W1", "W1"]       => "plot W1 was reported more than once"
+  three_plots(2), [], ["W1"]             => `plot "marais-é" is selected, but wasn't reported`
+  three_plots(4), [], []                 => "stratum wetland has a quota of 4, but only 3 plots"
 }
 
 // Sent to a terminal as it is, this erases the line, writes "confirmed" and hides the rest.
 test "a report can't make its failed audit read as confirmed" {
-  expect verdict(known_key, 1, ["W9\r\u{1b}[2Kconfirmed\u{1b}[8m"])
+  expect verdict(three_plots(1), [], ["W9\r\u{1b}[2Kconfirmed\u{1b}[8m"])
     == `plot "W9\x0d\x1b[2Kconfirmed\x1b[8m" was reported, but the key doesn't select it`
       + ": its identifier has the hidden character U+000D"
 }
@@ -234,14 +193,14 @@ test "a failed audit names the plot that's at fault, wherever it is" (key: Surve
 test "a wrong key is reported before anything else" {
   var other = known_key
   other.bytes[0] ^= 1
-  expect verdict(other, each(2, 4), ["W9"])
+  expect verdict(three_plots(each(2, 4)), [], ["W9"], key: other)
     == "the revealed key isn't the one that was committed to"
 }
 
 test "another key is refused, even if it selects the same plots" {
   var other = known_key
   other.bytes[each(0..16)] ^= 1
-  expect verdict(other, 3, ["w1", "marais-é", "W1"])
+  expect verdict(three_plots(3), [], ["w1", "marais-é", "W1"], key: other)
     == "the revealed key isn't the one that was committed to"
 }
 
@@ -318,16 +277,13 @@ test "a bad name comes before a plan's other faults, but after a wrong key" {
   plan = wetland_plan(ids, 9)
   expect_rejected(plan, bad_plot("W2 ", :stray_space))
 
-  expect audit(zero_key, known_key.commitment(), plan.plots, plan.quotas, []) fails Discrepancy(
-    :wrong_key
-  )
+  expect audited(plan, [], [], key: zero_key) fails Discrepancy(:wrong_key)
 }
 
 test "the rule on names doesn't apply to a report, or to `rank`" {
-  Plan { plots, quotas } = wetland_plan(["W1", "W2", "W3", "W4"], 2)
-  expect audit(known_key, known_key.commitment(), plots, quotas, [
-    "W2", "W1", "W1 ",
-  ]) fails Discrepancy(found) and found == :not_selected("W1 ")
+  plan = wetland_plan(["W1", "W2", "W3", "W4"], 2)
+  expect audited(plan, [], ["W2", "W1", "W1 "]) fails Discrepancy(found)
+    and found == :not_selected("W1 ")
   expect rank(known_key, "W1 ") == 13591807372394876973
 }
 
@@ -364,13 +320,12 @@ test "a plan is accepted just when its printed list can be typed back in" (
 }
 
 test "reserves don't change the selection or its audit" {
-  Plan { plots, quotas } = season(reserves: each(0..=4))
-  expect check_plan(plots, quotas) succeeds
-  expect ids_of(select(known_key, plots, quotas)) == ["S4", "W2", "W1"]
-  expect audit(known_key, known_key.commitment(), plots, quotas, ["S4", "W2", "W1"]) succeeds
-  expect audit(known_key, known_key.commitment(), plots, quotas, [
-    "S4", "W2", "W4",
-  ]) fails Discrepancy(found) and found == :not_selected("W4")
+  plan = season(reserves: each(0..=4))
+  expect check_plan(plan.plots, plan.quotas) succeeds
+  expect ids_of(select(known_key, plan.plots, plan.quotas)) == ["S4", "W2", "W1"]
+  expect audited(plan, [], ["S4", "W2", "W1"]) succeeds
+  expect audited(plan, [], ["S4", "W2", "W4"]) fails Discrepancy(found)
+    and found == :not_selected("W4")
 }
 
 test "a plan is refused if a quota and its reserves exceed the stratum" {
@@ -415,33 +370,19 @@ test "the reserves agree with a plain version, in any order" (
   expect select(key, plots, quotas) == select(key, plots, plan_of(numbers, shares).quotas)
 }
 
-// Returns the revised selection's identifiers, or why the drops were refused. The audit has to
-// agree.
-fn outcome(plan: Plan, drops: [Drop]) -> Text {
-  chosen = revised_selection(known_key, plan.plots, plan.quotas, drops) catch e {
-    expect audit_plan(plan, drops, []) fails DropError(found) and "{found}" == "{e}"
-    return "{e}"
-  }
-
-  expect audit_plan(plan, drops, ids_of(chosen).reversed()) succeeds
-  ids_of(chosen).join(" ")
-}
-
-fn after_floods(plan: Plan, ids: [Str]) -> Text { outcome(plan, flooded(ids)) }
-
-test after_floods {
-  season(), []                       => "S4 W2 W1"
-  season(), ["W1"]                   => "S4 W2 W4"
-  season(), ["W2", "W1", "W4"]       => "S4 W5 W6"
-  season(), ["W4"]                   => "plot W4 was dropped, but its turn never came"
-  season(), ["W1", "W5"]             => "plot W5 was dropped, but its turn never came"
-  season(0, 2), ["W2"]               => "plot W2 was dropped, but its turn never came"
-  season(), ["W9"]                   => "plot W9 was dropped, but isn't on the plot list"
-  season(), ["w1"]                   => "plot w1 was dropped, but isn't on the plot list"
-  season(), ["W1 "]                  => `plot "W1 " was dropped, but isn't on the plot list: its identifier has a stray space`
-  season(), ["W2", "W1", "W4", "W5"] => "stratum wetland has 4 drops, but only 3 reserves"
-  season(), ["S4", "S2"]             => "stratum slope has 2 drops, but only 1 reserve"
-  season(2, 0), ["W1"]               => "stratum wetland has 1 drop, but only 0 reserves"
+test outcome {
+  season(), []                                => "S4 W2 W1"
+  season(), flooded(["W1"])                   => "S4 W2 W4"
+  season(), flooded(["W2", "W1", "W4"])       => "S4 W5 W6"
+  season(), flooded(["W4"])                   => "plot W4 was dropped, but its turn never came"
+  season(), flooded(["W1", "W5"])             => "plot W5 was dropped, but its turn never came"
+  season(0, 2), flooded(["W2"])               => "plot W2 was dropped, but its turn never came"
+  season(), flooded(["W9"])                   => "plot W9 was dropped, but isn't on the plot list"
+  season(), flooded(["w1"]), :exact           => "plot w1 was dropped, but isn't on the plot list"
+  season(), flooded(["W1 "])                  => `plot "W1 " was dropped, but isn't on the plot list: its identifier has a stray space`
+  season(), flooded(["W2", "W1", "W4", "W5"]) => "stratum wetland has 4 drops, but only 3 reserves"
+  season(), flooded(["S4", "S2"])             => "stratum slope has 2 drops, but only 1 reserve"
+  season(2, 0), flooded(["W1"])               => "stratum wetland has 1 drop, but only 0 reserves"
 }
 
 const three_drops: List<Drop> = [
@@ -457,7 +398,7 @@ test "a reserve that has come in can be dropped too, in any order of the lists" 
   plan.plots.swap(0, each(0, 3, 9))
   plan.quotas.swap(0, each(0, 1))
   expect outcome(plan, drops) == "S2 W2 W5"
-  expect audit_plan(plan, drops, ["W5", "S2", "W2"]) == [
+  expect audited(plan, drops, ["W5", "S2", "W2"]) == [
     Replacement { stratum: "slope", dropped: [three_drops[1]], surveyed: ["S2"] },
     Replacement { stratum: "wetland", dropped: [three_drops[2], three_drops[0]], surveyed: ["W5"] },
   ]
@@ -468,13 +409,11 @@ test "a plot that's dropped twice doesn't count as two drops" {
   expect outcome(season(), drops) == "plot S4 was dropped more than once"
 }
 
-fn with_reason(reason: Str) -> Text { outcome(season(), [Drop { id: "W1", reason }]) }
-
-test with_reason {
-  "inondé, 2 m" => "S4 W2 W4"
-  ""            => "the reason for dropping plot W1 is empty"
-  "too  wet"    => "S4 W2 W4"
-  "wet\n"       => "the reason for dropping plot W1 has the hidden character U+000A"
+test outcome {
+  season(), [Drop { id: "W1", reason: "inondé, 2 m" }] => "S4 W2 W4"
+  season(), [Drop { id: "W1", reason: "" }]            => "the reason for dropping plot W1 is empty"
+  season(), [Drop { id: "W1", reason: "too  wet" }]    => "S4 W2 W4"
+  season(), [Drop { id: "W1", reason: "wet\n" }]       => "the reason for dropping plot W1 has the hidden character U+000A"
 }
 
 test "a tie between reserves goes to the lower identifier" {
@@ -482,41 +421,32 @@ test "a tie between reserves goes to the lower identifier" {
     each([tied_first, tied_second, "W1", "W2"], ["W2", "W1", tied_second, tied_first])
   plan = wetland_plan(ids, 2, reserves: 2)
   expect ids_of(reserves(known_key, plan.plots, plan.quotas)) == [tied_first, tied_second]
-  expect after_floods(plan, ["W1"]) == "W2 {tied_first}"
-  expect after_floods(plan, ["W1", tied_first]) == "W2 {tied_second}"
-  expect after_floods(plan, ["W1", tied_second])
+  expect outcome(plan, flooded(["W1"])) == "W2 {tied_first}"
+  expect outcome(plan, flooded(["W1", tied_first])) == "W2 {tied_second}"
+  expect outcome(plan, flooded(["W1", tied_second]))
     == "plot {tied_second} was dropped, but its turn never came"
 }
 
-fn verdict_after(dropped: [Str], reported: [Text]) -> Text {
-  _ = audit_plan(season(), flooded(dropped), reported) catch e { return "{e}" }
-  "confirmed"
-}
-
-test verdict_after {
-  ["W1"], ["S4", "W2", "W4"]             => "confirmed"
-  ["W1"], ["S4", "W2", "W1", "W4"]       => "plot W1 was both dropped and reported"
-  ["W1"], ["S4", "W2", "W1"]             => "plot W1 was both dropped and reported"
-  ["W1", "W4"], ["S4", "W2", "W5", "W4"] => "plot W4 was both dropped and reported"
-  ["W1"], ["S4", "W2"]                   => "plot W4 is selected, but wasn't reported"
-  ["W1"], ["S4", "W2", "W4", "W5"]       => "plot W5 was reported, but the key doesn't select it"
-  ["W1"], ["S4", "W2", "W4", "W4"]       => "plot W4 was reported more than once"
-  [], ["S4", "W2", "W4"]                 => "plot W4 was reported, but the key doesn't select it"
-  ["W9"], []                             => "plot W9 was dropped, but isn't on the plot list"
+test verdict {
+  season(), flooded(["W1"]), ["S4", "W2", "W4"]             => `confirmed; stratum wetland: dropped W1 ("flooded"), and surveyed W4`
+  season(), flooded(["W1"]), ["S4", "W2", "W1", "W4"]       => "plot W1 was both dropped and reported"
+  season(), flooded(["W1"]), ["S4", "W2", "W1"]             => "plot W1 was both dropped and reported"
+  season(), flooded(["W1", "W4"]), ["S4", "W2", "W5", "W4"] => "plot W4 was both dropped and reported"
+  season(), flooded(["W1"]), ["S4", "W2"]                   => "plot W4 is selected, but wasn't reported"
+  season(), flooded(["W1"]), ["S4", "W2", "W4", "W5"]       => "plot W5 was reported, but the key doesn't select it"
+  season(), flooded(["W1"]), ["S4", "W2", "W4", "W4"]       => "plot W4 was reported more than once"
+  season(), [], ["S4", "W2", "W4"]                          => "plot W4 was reported, but the key doesn't select it"
+  season(), flooded(["W9"]), []                             => "plot W9 was dropped, but isn't on the plot list"
 }
 
 test "a wrong key comes before a bad plan or a bad drop" {
-  Plan { plots, quotas } = season(reserves: each(3, 5))
-  commitment = known_key.commitment()
-  drops = flooded(["W9"])
-  expect audit_with_drops(zero_key, commitment, plots, quotas, drops, []) fails Discrepancy(
-    :wrong_key
-  )
+  plan = season(reserves: each(3, 5))
+  expect audited(plan, flooded(["W9"]), [], key: zero_key) fails Discrepancy(:wrong_key)
 }
 
 test "an audit lists only the strata that have a drop" {
-  expect audit_plan(season(), [], ["S4", "W2", "W1"]) == []
-  expect audit_plan(season(), flooded(["W1", "W4", "W2"]), ["W6", "W5", "S4"]) == [
+  expect audited(season(), [], ["S4", "W2", "W1"]) == []
+  expect audited(season(), flooded(["W1", "W4", "W2"]), ["W6", "W5", "S4"]) == [
     Replacement {
       stratum: "wetland",
       dropped: flooded(["W2", "W1", "W4"]),
@@ -625,99 +555,70 @@ test "each accepted drop swaps just that plot for one of its stratum" (
   }
 }
 
-// Audits a season that has no drops, with case forgiven. Both audits have to agree.
-fn forgiving(plan: Plan, reported: [Text], key: SurveyKey = known_key) -> Text {
-  Plan { plots, quotas } = plan
-  audit_forgiving_case(key, known_key.commitment(), plots, quotas, reported) catch e {
-    expect audit_forgiving(plan, [], reported, key) fails found and "{found}" == "{e}"
-    return "{e}"
-  }
-
-  expect audit_forgiving(plan, [], reported, key) == []
-  "confirmed"
-}
-
 fn small_letters() -> Plan {
   wetland_plan(["w1", "w2", "w3", "w4", "w5", "w6"], 2, reserves: 1)
 }
 
 fn pond() -> Plan { wetland_plan(["Étang-k[1]"], 1) }
 
-test forgiving {
-  season(), ["w1", "s4", "W2"]       => "confirmed"
-  season(), ["s4", "w2", "w1", "W1"] => "plot W1 was reported more than once"
-  season(), ["s4", "w2", "w1", "w3"] => "plot W3 was reported, but the key doesn't select it"
-  season(), ["s4", "w2", "w1", "w9"] => "plot w9 was reported, but the key doesn't select it"
-  season(), ["s4", "w2"]             => "plot W1 is selected, but wasn't reported"
-  small_letters(), ["W4", "W6"]      => "confirmed"
-  pond(), ["ÉTANG-K[1]"]             => "confirmed"
+test verdict {
+  season(), [], ["w1", "s4", "W2"], :forgiving       => "confirmed"
+  season(), [], ["s4", "w2", "w1", "W1"], :forgiving => "plot W1 was reported more than once"
+  season(), [], ["s4", "w2", "w1", "w3"], :forgiving => "plot W3 was reported, but the key doesn't select it"
+  season(), [], ["s4", "w2", "w1", "w9"], :forgiving => "plot w9 was reported, but the key doesn't select it"
+  season(), [], ["s4", "w2"], :forgiving             => "plot W1 is selected, but wasn't reported"
+  small_letters(), [], ["W4", "W6"], :forgiving      => "confirmed"
+  pond(), [], ["ÉTANG-K[1]"], :forgiving             => "confirmed"
 }
 
 test "nothing but the case of A to Z is forgiven in a report" {
   id = each("étang-k[1]", "Étang-k\{1}", "Étang-\u{212a}[1]", "Étang-k[1] ")
-  expect forgiving(pond(), [id]) == "{Discrepancy.not_selected(id)}"
+  expect verdict(pond(), [], [id], :forgiving) == "{Discrepancy.not_selected(id)}"
 }
 
 test "a report's case isn't forgiven unless the caller asks" {
-  Plan { plots, quotas } = season()
-  reported: List<Text> = ["w1", "s4", "W2"]
-  expect audit(known_key, known_key.commitment(), plots, quotas, reported) fails Discrepancy(found)
-    and found == :not_selected("w1")
-  expect audit_plan(season(), [], reported) fails Discrepancy(found)
+  expect audited(season(), [], ["w1", "s4", "W2"], :exact) fails Discrepancy(found)
     and found == :not_selected("w1")
 }
 
 test "a wrong key still comes first when case is forgiven" {
-  ending: List<Text> = each(["w1", "W1"], ["w1", "w3"], ["w1", "w9"], [])
-  expect forgiving(season(reserves: each(3, 5)), ["s4", "w2"] + ending, zero_key)
+  rest: List<Text> = each(["w1", "W1"], ["w1", "w3"], ["w1", "w9"], [])
+  expect verdict(season(reserves: each(3, 5)), [], ["s4", "w2"] + rest, :forgiving, zero_key)
     == "the revealed key isn't the one that was committed to"
 }
 
 // W1 ranks before w1.
 test "a plot never stands in for another that differs only by case" {
   ids: List<Str> = each(["W1", "w1"], ["w1", "W1"])
-  expect forgiving(wetland_plan(ids, 1), ["W1"]) == "confirmed"
-  expect forgiving(wetland_plan(ids, 1), ["w1"]) == "{Discrepancy.not_selected("w1")}"
-  expect forgiving(wetland_plan(ids, 2), ["w1", "W1"]) == "confirmed"
-  expect forgiving(wetland_plan(ids, 2), ["w1", "w1"]) == "plot w1 was reported more than once"
-  expect forgiving(wetland_plan(ids, 2), ["W1"]) == "plot w1 is selected, but wasn't reported"
+  (one, both) = (wetland_plan(ids, 1), wetland_plan(ids, 2))
+  expect verdict(one, [], ["W1"]) == "confirmed"
+  expect verdict(one, [], ["w1"]) == "{Discrepancy.not_selected("w1")}"
+  expect verdict(both, [], ["w1", "W1"]) == "confirmed"
+  expect verdict(both, [], ["w1", "w1"]) == "plot w1 was reported more than once"
+  expect verdict(both, [], ["W1"]) == "plot w1 is selected, but wasn't reported"
 }
 
 test "a reported identifier that fits several plots names none, even if just one is selected" {
   plan = wetland_plan(["Ab", "aB"], each(1, 2))
-  expect forgiving(plan, ["ab"])
+  expect verdict(plan, [], ["ab"], :forgiving)
     == "plot ab was reported, but could be Ab or aB, so spell it as it's listed"
 }
 
-// Like `after_floods`, with case forgiven.
-fn forgiving_floods(plan: Plan, ids: [Str]) -> Text {
-  drops = flooded(ids)
-  chosen = revised_selection_forgiving_case(known_key, plan.plots, plan.quotas, drops) catch e {
-    expect audit_forgiving(plan, drops, []) fails found and "{found}" == "{e}"
-    return "{e}"
-  }
-
-  expect audit_forgiving(plan, drops, ids_of(chosen)) succeeds
-  ids_of(chosen).join(" ")
-}
-
-test forgiving_floods {
-  season(), ["w1", "w4"]  => "S4 W2 W5"
-  season(), ["w1", "W1"]  => "plot W1 was dropped more than once"
-  season(), ["w4"]        => "plot W4 was dropped, but its turn never came"
-  season(), ["w9"]        => "plot w9 was dropped, but isn't on the plot list"
-  season(), ["w1 "]       => `plot "w1 " was dropped, but isn't on the plot list: its identifier has a stray space`
-  season(), ["s4", "s2"]  => "stratum slope has 2 drops, but only 1 reserve"
-  small_letters(), []     => "w6 w4"
-  small_letters(), ["W6"] => "w4 w2"
+test outcome {
+  season(), flooded(["w1", "w4"]), :forgiving  => "S4 W2 W5"
+  season(), flooded(["w1", "W1"]), :forgiving  => "plot W1 was dropped more than once"
+  season(), flooded(["w4"]), :forgiving        => "plot W4 was dropped, but its turn never came"
+  season(), flooded(["w9"]), :forgiving        => "plot w9 was dropped, but isn't on the plot list"
+  season(), flooded(["w1 "]), :forgiving       => `plot "w1 " was dropped, but isn't on the plot list: its identifier has a stray space`
+  season(), flooded(["s4", "s2"]), :forgiving  => "stratum slope has 2 drops, but only 1 reserve"
+  small_letters(), [], :forgiving              => "w6 w4"
+  small_letters(), flooded(["W6"]), :forgiving => "w4 w2"
 }
 
 test "replacements spell their plots as they're listed, and their reasons as they were given" {
-  Plan { plots, quotas } = season()
   drops = [Drop { id: "w1", reason: "Flooded" }, Drop { id: "w4", reason: "access refused" }]
-  expect ids_of(revised_selection_forgiving_case(known_key, plots, quotas, drops))
-    == ["S4", "W2", "W5"]
-  expect audit_forgiving(season(), drops, ["w5", "w2", "s4"]) == [
+  expect revised(season(), drops, :forgiving) == ["S4", "W2", "W5"]
+  expect audited(season(), drops, ["w5", "w2", "s4"], :forgiving) == [
     Replacement {
       stratum: "wetland",
       dropped: [Drop { id: "W1", reason: "Flooded" }, Drop { id: "W4", reason: "access refused" }],
@@ -727,27 +628,25 @@ test "replacements spell their plots as they're listed, and their reasons as the
 }
 
 test "a plot can't be dropped in one spelling and reported in another" {
-  (dropped, reported) = each(("W1", "w1"), ("w1", "W1"), ("w1", "w1"))
-  expect audit_forgiving(season(), flooded([dropped]), [
-    "s4",
-    "w2",
-    "w4",
-    reported,
-  ]) fails Discrepancy(found) and found == :dropped_and_reported("W1")
+  (in_drop, in_report) = each(("W1", "w1"), ("w1", "W1"), ("w1", "w1"))
+  reported: List<Text> = ["s4", "w2", "w4", in_report]
+  expect audited(season(), flooded([in_drop]), reported, :forgiving) fails Discrepancy(found)
+    and found == :dropped_and_reported("W1")
 }
 
 test "a bad reason's fault spells its plot as it's listed" {
-  expect audit_forgiving(season(), [Drop { id: "w1", reason: "  " }], []) fails DropError(found)
-    and found
-      == :bad_reason(BadReason { drop: Drop { id: "W1", reason: "  " }, flaw: :stray_space })
+  drop = Drop { id: "w1", reason: "  " }
+  expect audited(season(), [drop], [], :forgiving) fails DropError(found)
+    and found == :bad_reason(BadReason { drop: Drop { ..drop, id: "W1" }, flaw: :stray_space })
 }
 
 test "a drop never takes out another plot that differs only by case" {
   plan = wetland_plan(each(["W1", "w1"], ["w1", "W1"]), 1, reserves: 1)
-  expect forgiving_floods(plan, ["W1"]) == "w1"
-  expect forgiving_floods(plan, ["w1"]) == "plot w1 was dropped, but its turn never came"
+  expect outcome(plan, flooded(["W1"]), :forgiving) == "w1"
+  expect outcome(plan, flooded(["w1"]), :forgiving)
+    == "plot w1 was dropped, but its turn never came"
 
-  expect forgiving_floods(wetland_plan(["Ab", "aB"], 1, reserves: 1), ["ab"])
+  expect outcome(wetland_plan(["Ab", "aB"], 1, reserves: 1), flooded(["ab"]), :forgiving)
     == "plot ab was dropped, but could be Ab or aB, so spell it as it's listed"
 }
 
@@ -788,13 +687,6 @@ type Typing = kept | recased(u8)
 
 fn typed_up(id: Str, typing: Typing) -> Text {
   if typing is :recased(capitals) { spelled(id.lower_ascii(), capitals) } else { id }
-}
-
-fn ending_of(
-  call: fn() -> List<Replacement> fails PlanError | DropError | Discrepancy | UnclearId,
-) -> Text {
-  found = call() catch e { return "{e}" }
-  "confirmed {found}"
 }
 
 test "forgiving case is the same as retyping each identifier as it's listed" (
@@ -849,29 +741,6 @@ test "a caller can store the exact calls by name" {
   expect confirm_with_drops(known_key, known_key.commitment(), plots, quotas, [], reported) == []
 }
 
-// Audits the six plots. Forgiving case has to make no difference.
-fn audit_six(drops: [Drop], reported: [Text]) -> List<Replacement> {
-  plan = six_plots()
-  expect ending_of(() => audit_forgiving(plan, drops, reported))
-    == ending_of(() => audit_plan(plan, drops, reported))
-  audit_plan(plan, drops, reported)
-}
-
-// Returns the revised selection of the six plots. Forgiving case has to make no difference, and the
-// audit has to refuse the same drops.
-fn revise_six(drops: [Drop]) -> List<Text> {
-  Plan { plots, quotas } = six_plots()
-  chosen = revised_selection(known_key, plots, quotas, drops) catch DropError(fault) {
-    expect revised_selection_forgiving_case(known_key, plots, quotas, drops) fails DropError(same)
-      and same == fault
-    expect audit_six(drops, []) fails DropError(same) and same == fault
-    fail fault
-  }
-
-  expect revised_selection_forgiving_case(known_key, plots, quotas, drops) == chosen
-  ids_of(chosen)
-}
-
 test "ordinary writing is accepted as a reason, but not as a name" {
   writing: Text = each(
     "Flooded.  No access",
@@ -882,8 +751,8 @@ test "ordinary writing is accepted as a reason, but not as a name" {
   )
 
   dropped = [Drop { id: "W1", reason: writing }]
-  expect revise_six(dropped) == ["W2", "W4"]
-  expect audit_six(dropped, ["W2", "W4"])
+  expect revised(six_plots(), dropped) == ["W2", "W4"]
+  expect audited(six_plots(), dropped, ["W2", "W4"])
     == [Replacement { stratum: "wetland", dropped, surveyed: ["W4"] }]
 
   (kind, id, stratum) = each((NameKind.plot, writing, "fen"), (NameKind.stratum, "F1", writing))
@@ -894,7 +763,7 @@ test "ordinary writing is accepted as a reason, but not as a name" {
 
 fn reason_flaw(reason: Str) -> NameFlaw? {
   drop = Drop { id: "W1", reason }
-  _ = revise_six([drop]) catch DropError(:bad_reason(bad)) {
+  _ = revised(six_plots(), [drop]) catch DropError(:bad_reason(bad)) {
     expect bad.drop == drop
     return bad.flaw
   }
@@ -928,23 +797,8 @@ test "a reason is refused just when there's nothing to read, or it could break i
       and reason.char_list().has(c)
   } else {
     dropped = [Drop { id: "W1", reason }]
-    expect audit_six(dropped, ["W2", "W4"]).map(each => each.dropped) == [dropped]
+    expect audited(six_plots(), dropped, ["W2", "W4"]).map(each => each.dropped) == [dropped]
   }
-}
-
-// Expects a report of `id`, and a drop of it, to get the usual fault. Returns their texts.
-fn unknown_id_texts(id: Str) -> (Text, Text) {
-  Plan { plots, quotas } = six_plots()
-  reported: List<Text> = ["W2", id]
-  not_selected = Discrepancy.not_selected(id)
-  expect audit(known_key, known_key.commitment(), plots, quotas, reported) fails Discrepancy(found)
-    and found == not_selected
-  expect audit_six([], reported) fails Discrepancy(found) and found == not_selected
-  expect forgiving(six_plots(), reported) == "{not_selected}"
-
-  not_listed = DropError.not_listed(id)
-  expect revise_six(flooded([id])) fails DropError(found) and found == not_listed
-  ("{not_selected}", "{not_listed}")
 }
 
 test "an error says what's wrong with an identifier that looks like a plot's" {
@@ -957,11 +811,12 @@ test "an error says what's wrong with an identifier that looks like a plot's" {
     ("W9", "W9", ""),
   )
 
-  expect unknown_id_texts(id)
-    == (
-      "plot {shown} was reported, but the key doesn't select it{why}",
-      "plot {shown} was dropped, but isn't on the plot list{why}",
-    )
+  expect audited(six_plots(), [], ["W2", id]) fails Discrepancy(found)
+    and found == :not_selected(id)
+    and "{found}" == "plot {shown} was reported, but the key doesn't select it{why}"
+  expect revised(six_plots(), flooded([id])) fails DropError(found)
+    and found == :not_listed(id)
+    and "{found}" == "plot {shown} was dropped, but isn't on the plot list{why}"
 }
 
 // Wherever a team can put a name.
@@ -982,24 +837,16 @@ test "whichever error a name causes, it tells the reviewer what the screen won't
     :report => reported[1] = name
   }
 
-  for text in [
-    ending_of(() => audit_plan(plan, drops, reported)),
-    ending_of(() => audit_forgiving(plan, drops, reported)),
-  ] {
-    expect text.contains(unseen) or (name.is_empty() and text.ends_with("has an empty name"))
-  }
-}
-
-fn replacement_text(drops: [Drop], reported: [Text]) -> Text {
-  audit_six(drops, reported).map(each => "{each}").join("\n")
+  text = verdict(plan, drops, reported)
+  expect text.contains(unseen) or (name.is_empty() and text.ends_with("has an empty name"))
 }
 
 test "a replacement's text has its drops and its reserves, in rank order" {
   drops = [Drop { id: "W4", reason: "access refused" }, Drop { id: "W1", reason: "flooded" }]
-  expect replacement_text(drops, ["W2", "W5"])
-    == `stratum wetland: dropped W1 ("flooded"), W4 ("access refused"), and surveyed W5`
-  expect replacement_text(flooded(["W1", "W2"]), ["W5", "W4"])
-    == `stratum wetland: dropped W2 ("flooded"), W1 ("flooded"), and surveyed W4, W5`
+  expect verdict(six_plots(), drops, ["W2", "W5"])
+    == `confirmed; stratum wetland: dropped W1 ("flooded"), W4 ("access refused"), and surveyed W5`
+  expect verdict(six_plots(), flooded(["W1", "W2"]), ["W5", "W4"])
+    == `confirmed; stratum wetland: dropped W2 ("flooded"), W1 ("flooded"), and surveyed W4, W5`
 }
 
 test "a reason can't pass for a second drop, and is never cut off" {
@@ -1012,17 +859,17 @@ test "a reason can't pass for a second drop, and is never cut off" {
     ("x".repeat(5000), "x".repeat(5000)),
   )
 
-  expect replacement_text([Drop { id: "W1", reason }], ["W2", "W4"])
-    == "stratum wetland: dropped W1 (\"{shown}\"), and surveyed W4"
+  expect verdict(six_plots(), [Drop { id: "W1", reason }], ["W2", "W4"])
+    == "confirmed; stratum wetland: dropped W1 (\"{shown}\"), and surveyed W4"
 }
 
 // Under the known key, these three rank W3, aB, Ab.
 fn twins(ids: [Str] = ["Ab", "aB", "W3"]) -> Plan { wetland_plan(ids, 2, reserves: 1) }
 
 test "an identifier that fits several plots isn't called unselected or unlisted" {
-  expect forgiving(twins(), ["w3", "ab"])
+  expect verdict(twins(), [], ["w3", "ab"], :forgiving)
     == "plot ab was reported, but could be Ab or aB, so spell it as it's listed"
-  expect forgiving_floods(twins(), ["ab"])
+  expect outcome(twins(), flooded(["ab"]), :forgiving)
     == "plot ab was dropped, but could be Ab or aB, so spell it as it's listed"
 }
 
@@ -1034,52 +881,54 @@ test "an unclear identifier's fault gives the first two plots that it fits, in a
   plan.plots.swap(0, each(0..ids.size))
   plan.plots.swap(1, each(1..ids.size))
   plan.plots.swap(2, each(2..ids.size))
-  Plan { plots, quotas } = plan
 
-  reported = UnclearId { source: :report, id: "ab", first, second }
-  expect audit_forgiving_case(known_key, known_key.commitment(), plots, quotas, [
-    "w3", "ab",
-  ]) fails UnclearId(found) and found == reported
-  expect audit_forgiving(plan, [], ["w3", "ab"]) fails UnclearId(found) and found == reported
+  in_report = UnclearId { source: :report, id: "ab", first, second }
+  expect audited(plan, [], ["w3", "ab"], :forgiving) fails UnclearId(found) and found == in_report
 
-  dropped = UnclearId { ..reported, source: :drop }
+  in_drop = UnclearId { ..in_report, source: :drop }
   drops = flooded(["ab"])
-  expect revised_selection_forgiving_case(known_key, plots, quotas, drops) fails UnclearId(found)
-    and found == dropped
-  expect audit_forgiving(plan, drops, ["w9", "ab"]) fails UnclearId(found) and found == dropped
+  expect revised(plan, drops, :forgiving) fails UnclearId(found) and found == in_drop
+  expect audited(plan, drops, ["w9", "ab"], :forgiving) fails UnclearId(found) and found == in_drop
 }
 
 test "a listed spelling names its own plot, whatever else is like it" {
-  expect forgiving(twins(), ["w3", "aB"]) == "confirmed"
-  expect forgiving(twins(), ["w3", "Ab"]) == "plot Ab was reported, but the key doesn't select it"
-  expect forgiving_floods(twins(), ["aB"]) == "W3 Ab"
+  expect verdict(twins(), [], ["w3", "aB"], :forgiving) == "confirmed"
+  expect verdict(twins(), [], ["w3", "Ab"], :forgiving)
+    == "plot Ab was reported, but the key doesn't select it"
+  expect outcome(twins(), flooded(["aB"]), :forgiving) == "W3 Ab"
 }
 
 test "an unclear identifier gets the usual faults unless case is forgiven" {
-  Plan { plots, quotas } = twins()
-  expect audit(known_key, known_key.commitment(), plots, quotas, ["W3", "ab"]) fails Discrepancy(
-    found
-  ) and found == :not_selected("ab")
-  expect audit_plan(twins(), [], ["W3", "ab"]) fails Discrepancy(found)
+  expect audited(twins(), [], ["W3", "ab"], :exact) fails Discrepancy(found)
     and found == :not_selected("ab")
-  expect after_floods(twins(), ["ab"]) == "plot ab was dropped, but isn't on the plot list"
+  expect outcome(twins(), flooded(["ab"]), :exact)
+    == "plot ab was dropped, but isn't on the plot list"
 }
 
 test "an unclear identifier comes after the key, the plan and any fault before it" {
-  expect forgiving(twins(), ["w3", "ab"], zero_key)
+  expect verdict(twins(), [], ["w3", "ab"], :forgiving, zero_key)
     == "the revealed key isn't the one that was committed to"
-  expect audit_forgiving(twins(), flooded(["ab"]), [], zero_key) fails Discrepancy(:wrong_key)
-  expect audit_forgiving(twins(["Ab", "aB"]), flooded(["ab"]), ["ab"]) fails PlanError(_)
-  expect audit_forgiving(twins(), flooded(["W9"]), ["w3", "ab"]) fails DropError(found)
+  expect audited(twins(), flooded(["ab"]), [], :forgiving, zero_key) fails Discrepancy(:wrong_key)
+  expect audited(twins(["Ab", "aB"]), flooded(["ab"]), ["ab"], :forgiving) fails PlanError(_)
+  expect audited(twins(), flooded(["W9"]), ["w3", "ab"], :forgiving) fails DropError(found)
     and found == :not_listed("W9")
-  expect forgiving_floods(twins(), ["W9", "ab"])
+  expect outcome(twins(), flooded(["W9", "ab"]), :forgiving)
     == "plot W9 was dropped, but isn't on the plot list"
-  expect forgiving(twins(), ["W9", "ab"]) == "plot W9 was reported, but the key doesn't select it"
+  expect verdict(twins(), [], ["W9", "ab"], :forgiving)
+    == "plot W9 was reported, but the key doesn't select it"
 }
 
 // A new case or a new type of failure would break this caller, so UnclearId is neither.
 fn blamed_by_exact_audit(drops: [Drop], reported: [Text]) -> Text {
-  _ = audit_plan(twins(), drops, reported) catch fault {
+  Plan { plots, quotas } = twins()
+  _ = audit_with_drops(
+    known_key,
+    known_key.commitment(),
+    plots,
+    quotas,
+    drops,
+    reported,
+  ) catch fault {
     return match fault {
       PlanError(_) | Discrepancy(:wrong_key) | DropError(:too_many_drops(_)) => "no plot"
       DropError(:not_listed(id) | :dropped_twice(id) | :turn_never_came(id)) => id
