@@ -1,20 +1,11 @@
-import siphash
 import ./cross_checks { audited, ending_of, expect_rejected, outcome, revised, verdict }
 import ./fixtures {
   Plan, drops_of, flooded, ids_of, known_key, plan_of, season, six_plots, tied_first, tied_second,
   wetland_plan, zero_key,
 }
 import ./helpers { breaks_line, retyped, survives_printing, what_is_unseen }
-
-// The selection in SPEC.md's words, with none of the package's code.
-fn plain_select(key: SurveyKey, plots: [Plot], quotas: [Quota]) -> List<Plot> {
-  ranked = plots.sorted_by(plot => (siphash.siphash(key.bytes, plot.id.bytes), plot.id[..]))
-  var chosen = List<Plot>()
-  for quota in quotas.sorted_by(quota => quota.stratum[..]) {
-    chosen.extend(ranked.filter(plot => plot.stratum == quota.stratum)[..quota.count])
-  }
-
-  chosen
+import ./plain {
+  plain_check_clear, plain_faults, plain_replacements, plain_reserves, plain_select, plain_spelling,
 }
 
 test "it agrees with a plain version, in any order" (
@@ -350,13 +341,6 @@ test season_reserves {
   0, 2 => ["S2", "W2", "W1"]
 }
 
-// The reserves in the ticket's words, with none of the package's code.
-fn plain_reserves(key: SurveyKey, plots: [Plot], quotas: [Quota]) -> List<Plot> {
-  chosen = plain_select(key, plots, quotas)
-  spares = quotas.map(quota => Quota { stratum: quota.stratum, count: quota.reserves })
-  plain_select(key, plots.filter(plot => not chosen.has(plot)), spares)
-}
-
 test "the reserves agree with a plain version, in any order" (
   key: SurveyKey,
   numbers: List<u8>,
@@ -453,43 +437,6 @@ test "an audit lists only the strata that have a drop" {
       surveyed: ["W5", "W6"],
     },
   ]
-}
-
-// Every fault that the ticket gives for dropping these plots, which are on the list and distinct.
-fn plain_faults(key: SurveyKey, plan: Plan, lost: [Plot]) -> List<DropError> {
-  var faults = List<DropError>()
-  for quota in plan.quotas {
-    own = plan.plots.filter(plot => plot.stratum == quota.stratum)
-    var filled = 0
-    for plot in own.sorted_by(plot => (siphash.siphash(key.bytes, plot.id.bytes), plot.id[..])) {
-      if not lost.has(plot) {
-        filled += 1
-      } else if filled >= quota.count {
-        faults.push(:turn_never_came(plot.id))
-      }
-    }
-
-    dropped = own.count(plot => lost.has(plot))
-    if dropped > quota.reserves { faults.push(:too_many_drops(Excess { quota, dropped })) }
-  }
-
-  faults
-}
-
-// The replacements in the ticket's words, with none of the package's code.
-fn plain_replacements(
-  key: SurveyKey,
-  plan: Plan,
-  lost: [Plot],
-  chosen: [Plot],
-) -> List<Replacement> {
-  first_choice = plain_select(key, plan.plots, plan.quotas)
-  ranked = lost.sorted_by(plot => (siphash.siphash(key.bytes, plot.id.bytes), plot.id[..]))
-  Set.of(lost.map(plot => plot.stratum)).keys().sorted().map(stratum => Replacement {
-    stratum,
-    dropped: drops_of(ranked.filter(plot => plot.stratum == stratum)),
-    surveyed: ids_of(chosen.filter(plot => plot.stratum == stratum and not first_choice.has(plot))),
-  })
 }
 
 // Compares the revised selection and its audit with the plain versions. Returns that selection, or
@@ -667,20 +614,6 @@ data Note { word: u8, capitals: u8 }
 type Notes = List<Note> where it.size <= 16
 
 fn Note.id(self) -> Text { spelled(words[@word % 8], @capitals) }
-
-// The plots that an identifier could be, in README.md's words, with none of the package's code.
-fn plain_fits(plots: [Plot], id: Str) -> List<Text> {
-  if plots.any(plot => plot.id == id) { return [id] }
-  ids_of(plots).filter(listed => listed.bytes.equals_no_case_ascii(id)).sorted()
-}
-
-fn plain_spelling(plots: [Plot], id: Str) -> Text {
-  if plain_fits(plots, id) is [only] { only } else { id }
-}
-
-fn plain_check_clear(plots: [Plot], source: IdSource, id: Str) {
-  if plain_fits(plots, id) is [first, second, ..] { fail UnclearId { source, id, first, second } }
-}
 
 // What can happen to an identifier as it's typed up.
 type Typing = kept | recased(u8)
