@@ -1,47 +1,113 @@
+import ./cross_checks { expect_rejected }
+import ./fixtures { Plan, plan_of, season }
 import ./helpers { expect_names, tricks }
+import ./quadrat { SurveyKey, check_plan, select }
 
-const plots: List<Plot> = [
+const three_plots: List<Plot> = [
   Plot { id: "W1", stratum: "wetland" },
   Plot { id: "S1", stratum: "slope" },
   Plot { id: "W2", stratum: "wetland" },
 ]
 
-fn quotas(counts: [(Str, Size)]) -> List<Quota> {
+// Whatever is at fault below is neither first nor last, in its list or by name.
+const sound_plan = Plan {
+  plots: [
+    Plot { id: "M1", stratum: "meadow" },
+    Plot { id: "S1", stratum: "slope" },
+    Plot { id: "S2", stratum: "slope" },
+    Plot { id: "W1", stratum: "wetland" },
+  ],
+  quotas: [
+    Quota { stratum: "wetland", count: 1 },
+    Quota { stratum: "slope", count: 2 },
+    Quota { stratum: "meadow", count: 0 },
+  ],
+}
+
+fn quotas_of(counts: [(Str, Size)]) -> List<Quota> {
   counts.map(((stratum, count)) => Quota { stratum, count })
 }
 
 fn rejection(listed: [Plot], counts: [(Str, Size)]) -> Text {
-  _ = ids_by_stratum(listed, quotas(counts)) catch e { return "{e}" }
+  _ = ids_by_stratum(listed, quotas_of(counts)) catch e { return "{e}" }
   "accepted"
 }
 
 test "plots are grouped in the order of the quotas" {
-  groups = ids_by_stratum(plots, quotas([("slope", 1), ("meadow", 0), ("wetland", 2)]))
+  groups = ids_by_stratum(three_plots, quotas_of([("slope", 1), ("meadow", 0), ("wetland", 2)]))
   expect groups.map(ids => ids.join(" ")) == ["S1", "", "W1 W2"]
 }
 
+expect rejection([], []) == "accepted"
+
 test "a quota larger than its stratum is rejected" {
-  expect rejection(plots, [("wetland", 2), ("slope", 2)])
+  expect rejection(three_plots, [("wetland", 2), ("slope", 2)])
     == "stratum slope has a quota of 2, but only 1 plot"
   expect rejection([], [("meadow", 1)]) == "stratum meadow has a quota of 1, but only 0 plots"
   expect rejection([], [("meadow", 1 << 56)]).ends_with("but only 0 plots")
 }
 
+test "one quota that's too large rejects the whole plan" (key: SurveyKey, numbers: List<u8>) {
+  var Plan { plots, quotas } = plan_of(numbers, [255; 3])
+  expect check_plan(plots, quotas) succeeds
+  expect select(key, plots, quotas).size == plots.size
+
+  quotas[each(0..3)].count += 1
+  expect check_plan(plots, quotas) fails :quota_too_large(_)
+  expect select(key, plots, quotas) fails :quota_too_large(_)
+}
+
+test "a rejection names the quota that's too large, and how many plots there are" {
+  var faulty = sound_plan
+  faulty.quotas[1].count = each(3, 1 << 56)
+  expect_rejected(faulty, :quota_too_large(Shortfall { quota: faulty.quotas[1], available: 2 }))
+}
+
 test "reserves that don't fit beside the quota are rejected" {
-  expect ids_by_stratum(plots[..1], [Quota { stratum: "wetland", count: 1, reserves: 1 }]) fails e
+  quotas = [Quota { stratum: "wetland", count: 1, reserves: 1 }]
+  expect ids_by_stratum(three_plots[..1], quotas) fails e
     and "{e}" == "stratum wetland has a quota of 1 and 1 reserve, but only 1 plot"
 }
 
+test "a plan is refused if a quota and its reserves exceed the stratum" {
+  plan = season(reserves: each(5, 1 << 56))
+  expect_rejected(plan, :too_many_reserves(Shortfall { quota: plan.quotas[0], available: 6 }))
+}
+
+test "a quota that's too large by itself is blamed, and not its reserves" {
+  plan = season(count: each(7, 1 << 56), reserves: each(1, 1 << 56))
+  expect_rejected(plan, :quota_too_large(Shortfall { quota: plan.quotas[0], available: 6 }))
+}
+
 test "a plot that's listed twice is rejected, in its own stratum or another" {
-  listed = plots + [Plot { id: "W1", stratum: each("wetland", "slope") }]
+  listed = three_plots + [Plot { id: "W1", stratum: each("wetland", "slope") }]
   expect rejection(listed, [("wetland", 0), ("slope", 0)]) == "plot W1 is listed more than once"
 }
 
+test "a rejection names the plot that's listed twice" {
+  var faulty = sound_plan
+  faulty.plots.insert(each(1..4), Plot { id: "S1", stratum: each("slope", "meadow") })
+  expect_rejected(faulty, :repeated_plot("S1"))
+}
+
 test "a stratum needs exactly one quota" {
-  expect rejection(plots, [("wetland", 1), ("Slope", 0)])
+  expect rejection(three_plots, [("wetland", 1), ("Slope", 0)])
     == "plot S1 is in stratum slope, which has no quota"
-  expect rejection(plots, [("wetland", 1), ("slope", 1), ("wetland", 1)])
+  expect rejection(three_plots, [("wetland", 1), ("slope", 1), ("wetland", 1)])
     == "stratum wetland has more than one quota"
+}
+
+test "a rejection names the stratum that has two quotas" {
+  var faulty = sound_plan
+  faulty.quotas.insert(each(1..3), Quota { stratum: "slope", count: each(0, 2) })
+  expect_rejected(faulty, :repeated_stratum("slope"))
+}
+
+test "a rejection names the plot whose stratum has no quota" {
+  var faulty = sound_plan
+  stray = Plot { id: "R1", stratum: each("ridge", "Slope", "slo pe") }
+  faulty.plots.insert(each(1..4), stray)
+  expect_rejected(faulty, :no_quota(stray))
 }
 
 fn name_rejection(id: Str, stratum: Str) -> Text {
@@ -103,7 +169,5 @@ test "a rejection's text names any plot or stratum, and is safe to print" (start
   }
 }
 
-expect rejection([], []) == "accepted"
-
 // If this gave up on ordinary lists, every answer would still be right, but slower.
-expect hashes_all_differ(plots)
+expect hashes_all_differ(three_plots)

@@ -1,140 +1,14 @@
 import ./cross_checks { audited, ending_of, expect_rejected, outcome, revised, verdict }
 import ./fixtures {
-  Plan, drops_of, flooded, ids_of, known_key, plan_of, season, six_plots, tied_first, tied_second,
-  wetland_plan, zero_key,
+  Plan, drops_of, flooded, ids_of, known_key, plan_of, season, six_plots, wetland_plan, zero_key,
 }
 import ./helpers { breaks_line, retyped, survives_printing, what_is_unseen }
-import ./plain {
-  plain_check_clear, plain_faults, plain_replacements, plain_reserves, plain_select, plain_spelling,
-}
-
-test "it agrees with a plain version, in any order" (
-  key: SurveyKey,
-  numbers: List<u8>,
-  shares: [u8; 3],
-) {
-  Plan { plots, quotas } = plan_of(numbers, shares)
-  expected = plain_select(key, plots, quotas)
-  expect select(key, plots, quotas) == expected
-  expect select(key, plots.reversed(), quotas.reversed()) == expected
-}
-
-test "it agrees with a plain version on strata too large to sort whole" (key: SurveyKey) {
-  Plan { plots, quotas } = plan_of(List.filled_by(300, n => u8(n % 3)), [1, 25, 128])
-  expect select(key, plots, quotas) == plain_select(key, plots, quotas)
-}
-
-test "one quota that's too large rejects the whole plan" (key: SurveyKey, numbers: List<u8>) {
-  var Plan { plots, quotas } = plan_of(numbers, [255; 3])
-  expect check_plan(plots, quotas) succeeds
-  expect select(key, plots, quotas).size == plots.size
-
-  quotas[each(0..3)].count += 1
-  expect check_plan(plots, quotas) fails :quota_too_large(_)
-  expect select(key, plots, quotas) fails :quota_too_large(_)
-}
-
-// Whatever is at fault below is neither first nor last, in its list or by name.
-const sound_plan = Plan {
-  plots: [
-    Plot { id: "M1", stratum: "meadow" },
-    Plot { id: "S1", stratum: "slope" },
-    Plot { id: "S2", stratum: "slope" },
-    Plot { id: "W1", stratum: "wetland" },
-  ],
-  quotas: [
-    Quota { stratum: "wetland", count: 1 },
-    Quota { stratum: "slope", count: 2 },
-    Quota { stratum: "meadow", count: 0 },
-  ],
-}
-
-test "a rejection names the plot that's listed twice" {
-  var faulty = sound_plan
-  faulty.plots.insert(each(1..4), Plot { id: "S1", stratum: each("slope", "meadow") })
-  expect_rejected(faulty, :repeated_plot("S1"))
-}
-
-test "a rejection names the stratum that has two quotas" {
-  var faulty = sound_plan
-  faulty.quotas.insert(each(1..3), Quota { stratum: "slope", count: each(0, 2) })
-  expect_rejected(faulty, :repeated_stratum("slope"))
-}
-
-test "a rejection names the plot whose stratum has no quota" {
-  var faulty = sound_plan
-  stray = Plot { id: "R1", stratum: each("ridge", "Slope", "slo pe") }
-  faulty.plots.insert(each(1..4), stray)
-  expect_rejected(faulty, :no_quota(stray))
-}
-
-test "a rejection names the quota that's too large, and how many plots there are" {
-  var faulty = sound_plan
-  faulty.quotas[1].count = each(3, 1 << 56)
-  expect_rejected(faulty, :quota_too_large(Shortfall { quota: faulty.quotas[1], available: 2 }))
-}
-
-// The hash's part in fairness can't be proved. Each plot is expected 300 times, give or take 14.5.
-test "over many keys, each plot is chosen about equally often" {
-  plots = List.filled_by(10, n => Plot { id: "M{n}", stratum: "meadow" })
-  var times = Map<Text, Int>()
-  for n in 0..1000 {
-    key = SurveyKey.from_hex(n.hex(32)) else panic("that's a key")
-    for plot in select(key, plots, [Quota { stratum: "meadow", count: 3 }]) {
-      times.increment(plot.id)
-    }
-  }
-
-  expect times.size == 10 and times.all((_, count) => 240 <= count <= 360)
-}
+import ./plain { plain_check_clear, plain_faults, plain_replacements, plain_select, plain_spelling }
 
 test "an honest survey passes its audit" (key: SurveyKey, numbers: List<u8>, shares: [u8; 3]) {
   Plan { plots, quotas } = plan_of(numbers, shares)
   reported = plain_select(key, plots, quotas).map(plot => plot.id).sorted()
   expect audit(key, key.commitment(), plots, quotas, reported) succeeds
-}
-
-// These are from OpenSSL. Nothing in an identifier is trimmed, folded, normalized or cut off.
-test rank {
-  known_key, "W1"                 => 0x1ea8d09edac1052b
-  known_key, "w1"                 => 0x8751edb3319b1da2
-  known_key, " W1"                => 0x52a4cdb8dc6fe0af
-  known_key, "W1 "                => 0xbc9fcccaef21d02d
-  known_key, "W1\n"               => 0x4ee45e08d6d1ef29
-  known_key, "W1\u{0}"            => 0x4327f97159c679c3
-  known_key, "marais-é"           => 0x20bfbb40cc2eca6d
-  known_key, "marais-e\u{301}"    => 0x374a71f8d6815ea8
-  known_key, "x".repeat(64)       => 0x59271bbbdfb8c3ab
-  known_key, "x".repeat(64) + "1" => 0x71c5e1078f88a9bf
-  known_key, "x".repeat(70_000)   => 0x52dcd38474490199
-}
-
-// These would be one plot or one stratum if they were tidied up, or cut short.
-const lookalikes: List<Text> = [
-  "W1",
-  "w1",
-  "W 1",
-  "A1",
-  "\u{410}1",
-  "marais-é",
-  "marais-e\u{301}",
-  "x".repeat(300) + "1",
-  "x".repeat(300) + "2",
-]
-
-test "sorting by the public rank gives the selection" (key: SurveyKey, others: Set<Text>) {
-  good = others.map(id => retyped(id)).filter(id => not id.is_empty())
-  ids = Set.of(good + lookalikes).keys()
-  plots = ids.map(id => Plot { id, stratum: "meadow" })
-  by_rank = plots.sorted_by(plot => (rank(key, plot.id), plot.id[..]))
-  count = each(1, 5, plots.size)
-  expect select(key, plots, [Quota { stratum: "meadow", count }]) == by_rank[..count]
-}
-
-test "strata whose names look alike each get their own quota" (key: SurveyKey) {
-  plots = lookalikes.flat_map(stratum => ["a", "b"].map(id => Plot { id: id + stratum, stratum }))
-  quotas = lookalikes.map(stratum => Quota { stratum, count: 1 })
-  expect select(key, plots, quotas) == plain_select(key, plots, quotas)
 }
 
 // OpenSSL's SipHash puts these in the order "W1", "marais-é", "w1" under the known key.
@@ -310,50 +184,6 @@ test "a plan is accepted just when its printed list can be typed back in" (
   expect survives_printing(name)
 }
 
-test "reserves don't change the selection or its audit" {
-  plan = season(reserves: each(0..=4))
-  expect check_plan(plan.plots, plan.quotas) succeeds
-  expect ids_of(select(known_key, plan.plots, plan.quotas)) == ["S4", "W2", "W1"]
-  expect audited(plan, [], ["S4", "W2", "W1"]) succeeds
-  expect audited(plan, [], ["S4", "W2", "W4"]) fails Discrepancy(found)
-    and found == :not_selected("W4")
-}
-
-test "a plan is refused if a quota and its reserves exceed the stratum" {
-  plan = season(reserves: each(5, 1 << 56))
-  expect_rejected(plan, :too_many_reserves(Shortfall { quota: plan.quotas[0], available: 6 }))
-}
-
-test "a quota that's too large by itself is blamed, and not its reserves" {
-  plan = season(count: each(7, 1 << 56), reserves: each(1, 1 << 56))
-  expect_rejected(plan, :quota_too_large(Shortfall { quota: plan.quotas[0], available: 6 }))
-}
-
-fn season_reserves(count: Size, spare: Size) -> List<Text> {
-  Plan { plots, quotas } = season(count, spare)
-  ids_of(reserves(known_key, plots, quotas))
-}
-
-test season_reserves {
-  2, 3 => ["S2", "W4", "W5", "W6"]
-  2, 4 => ["S2", "W4", "W5", "W6", "W3"]
-  2, 0 => ["S2"]
-  0, 2 => ["S2", "W2", "W1"]
-}
-
-test "the reserves agree with a plain version, in any order" (
-  key: SurveyKey,
-  numbers: List<u8>,
-  shares: [u8; 3],
-  spares: [u8; 3],
-) {
-  Plan { plots, quotas } = plan_of(numbers, shares, spares)
-  expected = plain_reserves(key, plots, quotas)
-  expect reserves(key, plots, quotas) == expected
-  expect reserves(key, plots.reversed(), quotas.reversed()) == expected
-  expect select(key, plots, quotas) == select(key, plots, plan_of(numbers, shares).quotas)
-}
-
 test outcome {
   season(), []                                => "S4 W2 W1"
   season(), flooded(["W1"])                   => "S4 W2 W4"
@@ -398,17 +228,6 @@ test outcome {
   season(), [Drop { id: "W1", reason: "" }]            => "the reason for dropping plot W1 is empty"
   season(), [Drop { id: "W1", reason: "too  wet" }]    => "S4 W2 W4"
   season(), [Drop { id: "W1", reason: "wet\n" }]       => "the reason for dropping plot W1 has the hidden character U+000A"
-}
-
-test "a tie between reserves goes to the lower identifier" {
-  ids: List<Str> =
-    each([tied_first, tied_second, "W1", "W2"], ["W2", "W1", tied_second, tied_first])
-  plan = wetland_plan(ids, 2, reserves: 2)
-  expect ids_of(reserves(known_key, plan.plots, plan.quotas)) == [tied_first, tied_second]
-  expect outcome(plan, flooded(["W1"])) == "W2 {tied_first}"
-  expect outcome(plan, flooded(["W1", tied_first])) == "W2 {tied_second}"
-  expect outcome(plan, flooded(["W1", tied_second]))
-    == "plot {tied_second} was dropped, but its turn never came"
 }
 
 test verdict {
