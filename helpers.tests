@@ -88,3 +88,19 @@ pub fn what_is_unseen(name: Str) -> Text? {
 pub fn note_on(id: Str) -> Text {
   if what_is_unseen(id) is some(unseen) { ": its identifier {unseen}" } else { "" }
 }
+
+// With so few pieces, spaces often meet each other and the ends of the name.
+pub type NamePiece = letter | space | other(Char)
+
+pub fn name_of(pieces: [NamePiece]) -> Text {
+  var name = ""
+  for piece in pieces {
+    name.push_char(match piece {
+      :letter => 'x'
+      :space => ' '
+      :other(c) => c
+    })
+  }
+
+  name
+}

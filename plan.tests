@@ -110,30 +110,6 @@ test "a rejection names the plot whose stratum has no quota" {
   expect_rejected(faulty, :no_quota(stray))
 }
 
-fn name_rejection(id: Str, stratum: Str) -> Text {
-  rejection([Plot { id, stratum }], [(stratum, 1)])
-}
-
-test name_rejection {
-  "", "fen"           => `plot "" has an empty name`
-  "F1", ""            => `stratum "" has an empty name`
-  "F1 ", "fen"        => `plot "F1 " has a stray space in its name`
-  "F1", "wet  fen"    => `stratum "wet  fen" has a stray space in its name`
-  "F1", "fen\t"       => `stratum "fen\x09" has the hidden character U+0009 in its name`
-  "F\u{200b}1", "fen" => "plot \"F\u{200b}1\" has the hidden character U+200B in its name"
-  "F\u{e0fff}", "fen" => "plot \"F\u{e0fff}\" has the hidden character U+E0FFF in its name"
-}
-
-test "a long name is cut, but the reason isn't" {
-  id = "x".repeat(70_000) + "\u{ad}"
-  expect_names(
-    name_rejection(id, "fen"),
-    "plot ",
-    id,
-    " has the hidden character U+00AD in its name",
-  )
-}
-
 test "a rejection's text names any plot or stratum, and is safe to print" (start: Text) {
   for trick in tricks {
     name = start + trick

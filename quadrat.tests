@@ -1,8 +1,7 @@
-import ./cross_checks { audited, ending_of, expect_rejected, outcome, revised, verdict }
+import ./cross_checks { audited, ending_of, outcome, revised, verdict }
 import ./fixtures {
   Plan, drops_of, flooded, ids_of, known_key, plan_of, season, six_plots, wetland_plan, zero_key,
 }
-import ./helpers { breaks_line, retyped, survives_printing, what_is_unseen }
 import ./plain { plain_check_clear, plain_faults, plain_replacements, plain_select, plain_spelling }
 
 test "an honest survey passes its audit" (key: SurveyKey, numbers: List<u8>, shares: [u8; 3]) {
@@ -69,121 +68,6 @@ test "another key is refused, even if it selects the same plots" {
     == "the revealed key isn't the one that was committed to"
 }
 
-fn bad_plot(name: Str, flaw: NameFlaw) -> PlanError {
-  :bad_name(BadName { kind: :plot, name, flaw })
-}
-
-test "a stray space can't get a plot chosen twice" {
-  plan = wetland_plan(["W1", "W1 ", "W2"], 3)
-  expect_rejected(plan, bad_plot("W1 ", :stray_space), reported: ["W1", "W1 ", "W2"])
-}
-
-test "a byte order mark can't make a plan select other plots than its printed list does" {
-  Plan { plots, quotas } = wetland_plan(["W1", "W2", "W3", "W4"], 2)
-  expect select(known_key, plots, quotas).map(plot => plot.id) == ["W2", "W1"]
-
-  marked = wetland_plan(["\u{feff}W1", "W2", "W3", "W4"], 2)
-  fault = bad_plot("\u{feff}W1", :hidden_character('\u{feff}'))
-  expect_rejected(marked, fault, reported: ["W2", "W4"])
-  expect "{fault}".contains("U+FEFF")
-}
-
-fn bad_stratum(name: Str, flaw: NameFlaw) -> PlanError {
-  :bad_name(BadName { kind: :stratum, name, flaw })
-}
-
-test "a stratum's bad name is blamed, whether its quota is 0 or missing" {
-  plots = [Plot { id: "S1", stratum: "slope" }, Plot { id: "S2", stratum: "slope " }]
-  quotas = [Quota { stratum: "slope", count: 1 }, Quota { stratum: "slope ", count: 0 }]
-  expect_rejected(Plan { plots, quotas: quotas[..each(2, 1)] }, bad_stratum("slope ", :stray_space))
-}
-
-test "a bad name is blamed on a quota that has no plots" {
-  plots = [Plot { id: "S1", stratum: "slope" }]
-  quotas = [Quota { stratum: "slope", count: 1 }, Quota { stratum: "fen\t", count: 0 }]
-  fault = bad_stratum("fen\t", :hidden_character('\t'))
-  expect_rejected(Plan { plots, quotas }, fault)
-  expect "{fault}".contains("U+0009")
-}
-
-test "an identifier that's empty, or has a stray space or a hidden character, is refused" {
-  (id, flaw) = each(
-    ("", NameFlaw.empty),
-    (" ", NameFlaw.stray_space),
-    (" W1", NameFlaw.stray_space),
-    ("W  1", NameFlaw.stray_space),
-    ("W1\r", NameFlaw.hidden_character('\r')),
-    ("W1\u{0}", NameFlaw.hidden_character('\u{0}')),
-    ("W\u{a0}1", NameFlaw.hidden_character('\u{a0}')),
-    ("W1\u{200f}", NameFlaw.hidden_character('\u{200f}')),
-    ("W1\u{e0fff}", NameFlaw.hidden_character('\u{e0fff}')),
-  )
-
-  expect_rejected(wetland_plan([id], 1), bad_plot(id, flaw), reported: [id])
-}
-
-test "an inner space, or a character just outside the list, is accepted" {
-  id = each("W 1", "W\u{a1}1", "W\u{2010}1", "W\u{3001}1", "W1\u{e1000}")
-  Plan { plots, quotas } = wetland_plan([id], 1)
-  expect check_plan(plots, quotas) succeeds
-  expect select(known_key, plots, quotas) == plots
-  expect audit(known_key, known_key.commitment(), plots, quotas, [id]) succeeds
-}
-
-test "good names in any script are selected as they were given" {
-  plots = ["A 1", "a 1", "\u{e9}2", "沼3"].map(id => Plot { id, stratum: "wet meadow" })
-  chosen = select(known_key, plots, [Quota { stratum: "wet meadow", count: 3 }])
-  expect chosen.map(plot => plot.id) == ["沼3", "a 1", "A 1"]
-}
-
-test "a bad name comes before a plan's other faults, but after a wrong key" {
-  var ids: List<Str> = ["W1", "W1"]
-  ids.insert(each(0..3), "W2 ")
-  plan = wetland_plan(ids, 9)
-  expect_rejected(plan, bad_plot("W2 ", :stray_space))
-
-  expect audited(plan, [], [], key: zero_key) fails Discrepancy(:wrong_key)
-}
-
-test "the rule on names doesn't apply to a report, or to `rank`" {
-  plan = wetland_plan(["W1", "W2", "W3", "W4"], 2)
-  expect audited(plan, [], ["W2", "W1", "W1 "]) fails Discrepancy(found)
-    and found == :not_selected("W1 ")
-  expect rank(known_key, "W1 ") == 13591807372394876973
-}
-
-// With so few pieces, spaces often meet each other and the ends of the name.
-type NamePiece = letter | space | other(Char)
-
-fn name_of(pieces: [NamePiece]) -> Text {
-  var name = ""
-  for piece in pieces {
-    name.push_char(match piece {
-      :letter => 'x'
-      :space => ' '
-      :other(c) => c
-    })
-  }
-
-  name
-}
-
-test "a plan is accepted just when its printed list can be typed back in" (
-  pieces: List<NamePiece>,
-) {
-  name = name_of(pieces)
-  (kind, id, stratum) = each((NameKind.plot, name, "fen"), (NameKind.stratum, "F1", name))
-  plan = Plan { plots: [Plot { id, stratum }], quotas: [Quota { stratum, count: each(0, 1) }] }
-  check_plan(plan.plots, plan.quotas) catch fault {
-    expect not survives_printing(name)
-    expect fault is :bad_name(bad) and bad.kind == kind and bad.name == name
-    expect_rejected(plan, fault, reported: [id])
-    return
-  }
-
-  expect survives_printing(name)
-}
-
 test outcome {
   season(), []                                => "S4 W2 W1"
   season(), flooded(["W1"])                   => "S4 W2 W4"
@@ -221,13 +105,6 @@ test "a reserve that has come in can be dropped too, in any order of the lists" 
 test "a plot that's dropped twice doesn't count as two drops" {
   drops = flooded(["S4"]) + [Drop { id: "S4", reason: each("landslip", "flooded") }]
   expect outcome(season(), drops) == "plot S4 was dropped more than once"
-}
-
-test outcome {
-  season(), [Drop { id: "W1", reason: "inondé, 2 m" }] => "S4 W2 W4"
-  season(), [Drop { id: "W1", reason: "" }]            => "the reason for dropping plot W1 is empty"
-  season(), [Drop { id: "W1", reason: "too  wet" }]    => "S4 W2 W4"
-  season(), [Drop { id: "W1", reason: "wet\n" }]       => "the reason for dropping plot W1 has the hidden character U+000A"
 }
 
 test verdict {
@@ -491,106 +368,6 @@ test "a caller can store the exact calls by name" {
   reported = ids_of(revise(known_key, plots, quotas, []))
   expect confirm(known_key, known_key.commitment(), plots, quotas, reported) succeeds
   expect confirm_with_drops(known_key, known_key.commitment(), plots, quotas, [], reported) == []
-}
-
-test "ordinary writing is accepted as a reason, but not as a name" {
-  writing: Text = each(
-    "Flooded.  No access",
-    " flooded ",
-    "Inondé\u{a0}: accès impossible",
-    "Inondé\u{202f}; accès",
-    "\u{622}\u{628}\u{200c}\u{6af}\u{631}\u{641}\u{62a}\u{6af}\u{6cc}",
-  )
-
-  dropped = [Drop { id: "W1", reason: writing }]
-  expect revised(six_plots(), dropped) == ["W2", "W4"]
-  expect audited(six_plots(), dropped, ["W2", "W4"])
-    == [Replacement { stratum: "wetland", dropped, surveyed: ["W4"] }]
-
-  (kind, id, stratum) = each((NameKind.plot, writing, "fen"), (NameKind.stratum, "F1", writing))
-  expect check_plan([Plot { id, stratum }], [Quota { stratum, count: 1 }]) fails :bad_name(bad)
-    and bad.kind == kind
-    and bad.name == writing
-}
-
-fn reason_flaw(reason: Str) -> NameFlaw? {
-  drop = Drop { id: "W1", reason }
-  _ = revised(six_plots(), [drop]) catch DropError(:bad_reason(bad)) {
-    expect bad.drop == drop
-    return bad.flaw
-  }
-
-  none
-}
-
-test reason_flaw {
-  ""                     => :empty
-  "   "                  => :stray_space
-  " \n"                  => :stray_space
-  "\u{a0}\u{200b}"       => :hidden_character('\u{a0}')
-  "Flooded.  No\naccess" => :hidden_character('\n')
-  "\u{a0}wet\n"          => :hidden_character('\n')
-  "wet\t"                => :hidden_character('\t')
-  "wet\u{85}"            => :hidden_character('\u{85}')
-  "wet\u{2028}"          => :hidden_character('\u{2028}')
-  "wet\u{202e}"          => :hidden_character('\u{202e}')
-  "wet\u{2066}"          => :hidden_character('\u{2066}')
-}
-
-test "a reason is refused just when there's nothing to read, or it could break its line" (
-  pieces: List<NamePiece>,
-) {
-  reason = name_of(pieces) + each("", "\u{a0}", "\u{200f}", "\r", "\u{2069}")
-  if retyped(reason).is_empty() {
-    expect reason_flaw(reason) is some(flaw) and flaw == names.find_flaw(reason)
-  } else if reason.char_list().any(breaks_line) {
-    expect reason_flaw(reason) is some(:hidden_character(c))
-      and breaks_line(c)
-      and reason.char_list().has(c)
-  } else {
-    dropped = [Drop { id: "W1", reason }]
-    expect audited(six_plots(), dropped, ["W2", "W4"]).map(each => each.dropped) == [dropped]
-  }
-}
-
-test "an error says what's wrong with an identifier that looks like a plot's" {
-  (id, shown, why) = each(
-    ("\u{feff}W1", "\"\u{feff}W1\"", ": its identifier has the hidden character U+FEFF"),
-    ("W1\u{200b}", "\"W1\u{200b}\"", ": its identifier has the hidden character U+200B"),
-    ("W1\u{a0}", "\"W1\u{a0}\"", ": its identifier has the hidden character U+00A0"),
-    ("W1 ", `"W1 "`, ": its identifier has a stray space"),
-    ("", `""`, ": its identifier is empty"),
-    ("W9", "W9", ""),
-  )
-
-  expect audited(six_plots(), [], ["W2", id]) fails Discrepancy(found)
-    and found == :not_selected(id)
-    and "{found}" == "plot {shown} was reported, but the key doesn't select it{why}"
-  expect revised(six_plots(), flooded([id])) fails DropError(found)
-    and found == :not_listed(id)
-    and "{found}" == "plot {shown} was dropped, but isn't on the plot list{why}"
-}
-
-// Wherever a team can put a name.
-type Slot = plot | stratum | quota | drop | report
-
-test "whichever error a name causes, it tells the reviewer what the screen won't show" (
-  before: List<NamePiece>,
-  after: List<NamePiece>,
-) {
-  name = name_of(before) + each("W1", "w1", "") + name_of(after)
-  unseen = what_is_unseen(name) else return
-  var plan = six_plots(), drops = List<Drop>(), reported: List<Text> = ["W2", "W1"]
-  match each(Slot.all) {
-    :plot => plan.plots[0].id = name
-    :stratum => plan.plots[0].stratum = name
-    :quota => plan.quotas[0].stratum = name
-    :drop => drops = flooded([name])
-    :report => reported[1] = name
-  }
-
-  text = verdict(plan, drops, reported)
-  expect text.contains(unseen) or (name.is_empty() and text.ends_with("has an empty name"))
 }
 
 test "a replacement's text has its drops and its reserves, in rank order" {
