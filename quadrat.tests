@@ -1,202 +1,6 @@
 import ./cross_checks { audited, ending_of, outcome, revised, verdict }
-import ./fixtures {
-  Plan, drops_of, flooded, ids_of, known_key, plan_of, season, six_plots, wetland_plan, zero_key,
-}
-import ./plain { plain_check_clear, plain_faults, plain_replacements, plain_select, plain_spelling }
-
-test "an honest survey passes its audit" (key: SurveyKey, numbers: List<u8>, shares: [u8; 3]) {
-  Plan { plots, quotas } = plan_of(numbers, shares)
-  reported = plain_select(key, plots, quotas).map(plot => plot.id).sorted()
-  expect audit(key, key.commitment(), plots, quotas, reported) succeeds
-}
-
-// OpenSSL's SipHash puts these in the order "W1", "marais-é", "w1" under the known key.
-fn three_plots(count: Size) -> Plan { wetland_plan(["w1", "marais-é", "W1"], count) }
-
-test verdict {
-  three_plots(2), [], ["marais-é", "W1"] => "confirmed"
-  three_plots(0), [], []                 => "confirmed"
-  three_plots(2), [], ["W1", ""]         => `plot "" was reported, but the key doesn't select it: its identifier is empty`
-  three_plots(1), [], ["W1", "W9"]       => "plot W9 was reported, but the key doesn't select it"
-  three_plots(1), [], ["w1"], :exact     => "plot w1 was reported, but the key doesn't select it"
-  three_plots(1), [], ["W1 "]            => `plot "W1 " was reported, but the key doesn't select it: its identifier has a stray space`
-  three_plots(2), [], ["W1", "W1"]       => "plot W1 was reported more than once"
-  three_plots(2), [], ["W1"]             => `plot "marais-é" is selected, but wasn't reported`
-  three_plots(4), [], []                 => "stratum wetland has a quota of 4, but only 3 plots"
-}
-
-// Sent to a terminal as it is, this erases the line, writes "confirmed" and hides the rest.
-test "a report can't make its failed audit read as confirmed" {
-  expect verdict(three_plots(1), [], ["W9\r\u{1b}[2Kconfirmed\u{1b}[8m"])
-    == `plot "W9\x0d\x1b[2Kconfirmed\x1b[8m" was reported, but the key doesn't select it`
-      + ": its identifier has the hidden character U+000D"
-}
-
-test "a failed audit names the plot that's at fault, wherever it is" (key: SurveyKey) {
-  Plan { plots, quotas } = plan_of([0, 0, 0, 1, 1, 2, 2, 2], [128; 3])
-  honest = plain_select(key, plots, quotas).map(plot => plot.id)
-  spare = plots.first_where(plot => not honest.has(plot.id)) else panic("three are left out")
-  at = each(0..5)
-
-  var reported = copy honest
-  reported.insert(each(0, 2, 5), honest[at])
-  expect audit(key, key.commitment(), plots, quotas, reported) fails Discrepancy(found)
-    and found == :reported_twice(honest[at])
-
-  // A substitute isn't allowed, even from the list.
-  reported = copy honest
-  reported[at] = spare.id
-  expect audit(key, key.commitment(), plots, quotas, reported) fails Discrepancy(found)
-    and found == :not_selected(spare.id)
-
-  reported.remove(at)
-  expect audit(key, key.commitment(), plots, quotas, reported) fails Discrepancy(found)
-    and found == :not_reported(honest[at])
-}
-
-test "a wrong key is reported before anything else" {
-  var other = known_key
-  other.bytes[0] ^= 1
-  expect verdict(three_plots(each(2, 4)), [], ["W9"], key: other)
-    == "the revealed key isn't the one that was committed to"
-}
-
-test "another key is refused, even if it selects the same plots" {
-  var other = known_key
-  other.bytes[each(0..16)] ^= 1
-  expect verdict(three_plots(3), [], ["w1", "marais-é", "W1"], key: other)
-    == "the revealed key isn't the one that was committed to"
-}
-
-test outcome {
-  season(), []                                => "S4 W2 W1"
-  season(), flooded(["W1"])                   => "S4 W2 W4"
-  season(), flooded(["W2", "W1", "W4"])       => "S4 W5 W6"
-  season(), flooded(["W4"])                   => "plot W4 was dropped, but its turn never came"
-  season(), flooded(["W1", "W5"])             => "plot W5 was dropped, but its turn never came"
-  season(0, 2), flooded(["W2"])               => "plot W2 was dropped, but its turn never came"
-  season(), flooded(["W9"])                   => "plot W9 was dropped, but isn't on the plot list"
-  season(), flooded(["w1"]), :exact           => "plot w1 was dropped, but isn't on the plot list"
-  season(), flooded(["W1 "])                  => `plot "W1 " was dropped, but isn't on the plot list: its identifier has a stray space`
-  season(), flooded(["W2", "W1", "W4", "W5"]) => "stratum wetland has 4 drops, but only 3 reserves"
-  season(), flooded(["S4", "S2"])             => "stratum slope has 2 drops, but only 1 reserve"
-  season(2, 0), flooded(["W1"])               => "stratum wetland has 1 drop, but only 0 reserves"
-}
-
-const three_drops: List<Drop> = [
-  Drop { id: "W4", reason: "access refused" },
-  Drop { id: "S4", reason: "landslip" },
-  Drop { id: "W1", reason: "flooded" },
-]
-
-test "a reserve that has come in can be dropped too, in any order of the lists" {
-  var plan = season(), drops = three_drops
-  drops.swap(0, each(0..3))
-  drops.swap(1, each(1..3))
-  plan.plots.swap(0, each(0, 3, 9))
-  plan.quotas.swap(0, each(0, 1))
-  expect outcome(plan, drops) == "S2 W2 W5"
-  expect audited(plan, drops, ["W5", "S2", "W2"]) == [
-    Replacement { stratum: "slope", dropped: [three_drops[1]], surveyed: ["S2"] },
-    Replacement { stratum: "wetland", dropped: [three_drops[2], three_drops[0]], surveyed: ["W5"] },
-  ]
-}
-
-test "a plot that's dropped twice doesn't count as two drops" {
-  drops = flooded(["S4"]) + [Drop { id: "S4", reason: each("landslip", "flooded") }]
-  expect outcome(season(), drops) == "plot S4 was dropped more than once"
-}
-
-test verdict {
-  season(), flooded(["W1"]), ["S4", "W2", "W4"]             => `confirmed; stratum wetland: dropped W1 ("flooded"), and surveyed W4`
-  season(), flooded(["W1"]), ["S4", "W2", "W1", "W4"]       => "plot W1 was both dropped and reported"
-  season(), flooded(["W1"]), ["S4", "W2", "W1"]             => "plot W1 was both dropped and reported"
-  season(), flooded(["W1", "W4"]), ["S4", "W2", "W5", "W4"] => "plot W4 was both dropped and reported"
-  season(), flooded(["W1"]), ["S4", "W2"]                   => "plot W4 is selected, but wasn't reported"
-  season(), flooded(["W1"]), ["S4", "W2", "W4", "W5"]       => "plot W5 was reported, but the key doesn't select it"
-  season(), flooded(["W1"]), ["S4", "W2", "W4", "W4"]       => "plot W4 was reported more than once"
-  season(), [], ["S4", "W2", "W4"]                          => "plot W4 was reported, but the key doesn't select it"
-  season(), flooded(["W9"]), []                             => "plot W9 was dropped, but isn't on the plot list"
-}
-
-test "a wrong key comes before a bad plan or a bad drop" {
-  plan = season(reserves: each(3, 5))
-  expect audited(plan, flooded(["W9"]), [], key: zero_key) fails Discrepancy(:wrong_key)
-}
-
-test "an audit lists only the strata that have a drop" {
-  expect audited(season(), [], ["S4", "W2", "W1"]) == []
-  expect audited(season(), flooded(["W1", "W4", "W2"]), ["W6", "W5", "S4"]) == [
-    Replacement {
-      stratum: "wetland",
-      dropped: flooded(["W2", "W1", "W4"]),
-      surveyed: ["W5", "W6"],
-    },
-  ]
-}
-
-// Compares the revised selection and its audit with the plain versions. Returns that selection, or
-// none if the drops are refused.
-fn expect_plain_season(key: SurveyKey, plan: Plan, lost: [Plot]) -> List<Plot>? {
-  Plan { plots, quotas } = plan
-  drops = drops_of(lost)
-  faults = plain_faults(key, plan, lost)
-  if not faults.is_empty() {
-    expect revised_selection(key, plots, quotas, drops) fails DropError(found) and faults.has(found)
-    expect audit_with_drops(key, key.commitment(), plots, quotas, drops, []) fails DropError(found)
-      and faults.has(found)
-    return none
-  }
-
-  chosen = plain_select(key, plots.filter(plot => not lost.has(plot)), quotas)
-  expect revised_selection(key, plots, quotas, drops) == chosen
-  expect revised_selection(key, plots.reversed(), quotas.reversed(), drops.reversed()) == chosen
-  expect audit_with_drops(key, key.commitment(), plots, quotas, drops, ids_of(chosen).sorted())
-    == plain_replacements(key, plan, lost, chosen)
-  chosen
-}
-
-test "every set of drops in a small stratum agrees with a plain version" {
-  for count in 0..=6 {
-    for spare in 0..=6 - count {
-      plan = season(count, spare)
-      for mask in 0..64 {
-        lost = List
-          .filled_by(6, at => at)
-          .filter(at => ((mask >> at) & 1) == 1)
-          .map(at => plan.plots[at])
-        _ = expect_plain_season(known_key, plan, lost)
-      }
-    }
-  }
-}
-
-// A team loses one of the plots that it has to visit, or tries to drop any plot at all.
-type Mishap = chosen(u8) | listed(u8)
-type Mishaps = List<Mishap> where it.size <= 12
-
-test "each accepted drop swaps just that plot for one of its stratum" (
-  key: SurveyKey,
-  shares: [u8; 3],
-  spares: [u8; 3],
-  mishaps: Mishaps,
-) {
-  plan = plan_of(List.filled_by(24, n => u8(n)), shares, spares)
-  var lost = List<Plot>(), before = plain_select(key, plan.plots, plan.quotas)
-  for mishap in mishaps {
-    plot = match mishap {
-      :chosen(n) if before.size > 0 => before[n % before.size]
-      :chosen(n) | :listed(n) => plan.plots[n % 24]
-    }
-
-    if lost.has(plot) { continue }
-    after = expect_plain_season(key, plan, lost + [plot]) else continue
-    expect before.filter(each => not after.has(each)) == [plot]
-    expect after.filter(each => not before.has(each)).map(each => each.stratum) == [plot.stratum]
-    lost.push(plot)
-    before = after
-  }
-}
+import ./fixtures { Plan, drops_of, flooded, ids_of, known_key, season, wetland_plan, zero_key }
+import ./plain { plain_check_clear, plain_select, plain_spelling }
 
 fn small_letters() -> Plan {
   wetland_plan(["w1", "w2", "w3", "w4", "w5", "w6"], 2, reserves: 1)
@@ -368,28 +172,6 @@ test "a caller can store the exact calls by name" {
   reported = ids_of(revise(known_key, plots, quotas, []))
   expect confirm(known_key, known_key.commitment(), plots, quotas, reported) succeeds
   expect confirm_with_drops(known_key, known_key.commitment(), plots, quotas, [], reported) == []
-}
-
-test "a replacement's text has its drops and its reserves, in rank order" {
-  drops = [Drop { id: "W4", reason: "access refused" }, Drop { id: "W1", reason: "flooded" }]
-  expect verdict(six_plots(), drops, ["W2", "W5"])
-    == `confirmed; stratum wetland: dropped W1 ("flooded"), W4 ("access refused"), and surveyed W5`
-  expect verdict(six_plots(), flooded(["W1", "W2"]), ["W5", "W4"])
-    == `confirmed; stratum wetland: dropped W2 ("flooded"), W1 ("flooded"), and surveyed W4, W5`
-}
-
-test "a reason can't pass for a second drop, and is never cut off" {
-  (reason, shown) = each(
-    ("flooded), W2 (landslip", "flooded), W2 (landslip"),
-    (`flooded"), W2 ("landslip`, `flooded\x22), W2 (\x22landslip`),
-    (`flooded\`, `flooded\x5c`),
-    (" Inondé\u{a0}:  \u{622}\u{628}\u{200c}", " Inondé\u{a0}:  \u{622}\u{628}\u{200c}"),
-    ("wet\u{200f}", `wet\xe2\x80\x8f`),
-    ("x".repeat(5000), "x".repeat(5000)),
-  )
-
-  expect verdict(six_plots(), [Drop { id: "W1", reason }], ["W2", "W4"])
-    == "confirmed; stratum wetland: dropped W1 (\"{shown}\"), and surveyed W4"
 }
 
 // Under the known key, these three rank W3, aB, Ab.

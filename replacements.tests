@@ -1,3 +1,5 @@
+import ./cross_checks { audited, verdict }
+import ./fixtures { flooded, season, six_plots }
 import ./helpers { expect_names, read_name, tricks }
 
 // Expects the text to be safe to print, and a reader who goes by its quotes to find just these
@@ -18,17 +20,6 @@ fn expect_reads_back(reasons: [Text]) {
   expect quoted == reasons.map(reason => some(copy reason.bytes))
 }
 
-test "whatever the reasons are, a reader gets just those back from the text" (
-  start: Text,
-  others: List<Text>,
-) {
-  for trick in tricks { expect_reads_back([start + trick] + others) }
-}
-
-test "a long reason reads back whole" {
-  expect_reads_back([each("x", "é", `"`, `\`, "\u{61c}").repeat(each(1000, 1001, 70_000))])
-}
-
 fn text_of(stratum: Str, id: Str, reserve: Str) -> Text {
   "{Replacement { stratum, dropped: [Drop { id, reason: "wet" }], surveyed: [reserve] }}"
 }
@@ -47,6 +38,50 @@ fn expect_replacement_names(name: Str) {
     name,
     "",
   )
+}
+
+test "an audit lists only the strata that have a drop" {
+  expect audited(season(), [], ["S4", "W2", "W1"]) == []
+  expect audited(season(), flooded(["W1", "W4", "W2"]), ["W6", "W5", "S4"]) == [
+    Replacement {
+      stratum: "wetland",
+      dropped: flooded(["W2", "W1", "W4"]),
+      surveyed: ["W5", "W6"],
+    },
+  ]
+}
+
+test "a replacement's text has its drops and its reserves, in rank order" {
+  drops = [Drop { id: "W4", reason: "access refused" }, Drop { id: "W1", reason: "flooded" }]
+  expect verdict(six_plots(), drops, ["W2", "W5"])
+    == `confirmed; stratum wetland: dropped W1 ("flooded"), W4 ("access refused"), and surveyed W5`
+  expect verdict(six_plots(), flooded(["W1", "W2"]), ["W5", "W4"])
+    == `confirmed; stratum wetland: dropped W2 ("flooded"), W1 ("flooded"), and surveyed W4, W5`
+}
+
+test "a reason can't pass for a second drop, and is never cut off" {
+  (reason, shown) = each(
+    ("flooded), W2 (landslip", "flooded), W2 (landslip"),
+    (`flooded"), W2 ("landslip`, `flooded\x22), W2 (\x22landslip`),
+    (`flooded\`, `flooded\x5c`),
+    (" Inondé\u{a0}:  \u{622}\u{628}\u{200c}", " Inondé\u{a0}:  \u{622}\u{628}\u{200c}"),
+    ("wet\u{200f}", `wet\xe2\x80\x8f`),
+    ("x".repeat(5000), "x".repeat(5000)),
+  )
+
+  expect verdict(six_plots(), [Drop { id: "W1", reason }], ["W2", "W4"])
+    == "confirmed; stratum wetland: dropped W1 (\"{shown}\"), and surveyed W4"
+}
+
+test "whatever the reasons are, a reader gets just those back from the text" (
+  start: Text,
+  others: List<Text>,
+) {
+  for trick in tricks { expect_reads_back([start + trick] + others) }
+}
+
+test "a long reason reads back whole" {
+  expect_reads_back([each("x", "é", `"`, `\`, "\u{61c}").repeat(each(1000, 1001, 70_000))])
 }
 
 test "a replacement's text writes any name as an error does" (start: Text) {
