@@ -1,5 +1,5 @@
-import ./cross_checks { expect_rejected }
-import ./fixtures { Plan, plan_of, season }
+import ./cross_checks { expect_rejected, outcome }
+import ./fixtures { Plan, ids_of, known_key, plan_of, season, six_plots, stratum_plan }
 import ./helpers { expect_names, tricks }
 import ./quadrat { SurveyKey, check_plan, select }
 
@@ -72,6 +72,13 @@ test "reserves that don't fit beside the quota are rejected" {
 test "a plan is refused if a quota and its reserves exceed the stratum" {
   plan = season(reserves: each(5, 1 << 56))
   expect_rejected(plan, :too_many_reserves(Shortfall { quota: plan.quotas[0], available: 6 }))
+}
+
+test "a stratum with no plots may have a quota of 0, but no reserves" {
+  plan = six_plots().beside(stratum_plan("fen", [], 0))
+  expect ids_of(select(known_key, plan.plots, plan.quotas)) == ["W2", "W1"]
+  expect outcome(six_plots().beside(stratum_plan("fen", [], 0, reserves: 1)), [])
+    == "stratum fen has a quota of 0 and 1 reserve, but only 0 plots"
 }
 
 test "a quota that's too large by itself is blamed, and not its reserves" {

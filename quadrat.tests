@@ -1,6 +1,17 @@
 // Tests the calls as a whole. Those on one subject are beside its module, as in reasons.tests.
 
-import ./fixtures { Plan, ids_of, known_key, season, wetland_plan }
+import ./cross_checks { audited, revised }
+import ./fixtures { Plan, flooded, ids_of, known_key, season, wetland_plan }
+
+test "a plan with no plots selects none, and only an empty report passes" {
+  plan = Plan { plots: [], quotas: [] }
+  expect select(known_key, [], []) == []
+  expect reserves(known_key, [], []) == []
+  expect revised(plan, []) == []
+  expect audited(plan, [], []) == []
+  expect audited(plan, [], ["W1"]) fails Discrepancy(found) and found == :not_selected("W1")
+  expect revised(plan, flooded(["W1"])) fails DropError(found) and found == :not_listed("W1")
+}
 
 // A parameter with a default would break this caller, so forgiving case has calls of its own.
 test "a caller can store the exact calls by name" {

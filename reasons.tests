@@ -1,4 +1,4 @@
-import ./cross_checks { audited, outcome, revised }
+import ./cross_checks { audited, outcome, revised, verdict }
 import ./fixtures { season, six_plots }
 import ./helpers { NamePiece, breaks_line, name_of, retyped }
 import ./quadrat { Drop, DropError, NameKind, Plot, Quota, Replacement, check_plan }
@@ -39,6 +39,14 @@ test "ordinary writing is accepted as a reason, but not as a name" {
   expect check_plan([Plot { id, stratum }], [Quota { stratum, count: 1 }]) fails :bad_name(bad)
     and bad.kind == kind
     and bad.name == writing
+}
+
+test "one mark that shows is enough for a reason, and a hidden one alone isn't" {
+  reason = each(".", "\u{26a0}\u{fe0f} bull")
+  expect verdict(six_plots(), [Drop { id: "W1", reason }], ["W2", "W4"])
+    == "confirmed; stratum wetland: dropped W1 (\"{reason}\"), and surveyed W4"
+  expect outcome(six_plots(), [Drop { id: "W1", reason: "\u{fe0f}" }])
+    == "the reason for dropping plot W1 has the hidden character U+FE0F"
 }
 
 test outcome {

@@ -1,6 +1,7 @@
 import ./cross_checks { audited, verdict }
-import ./fixtures { flooded, season, six_plots }
+import ./fixtures { flooded, ids_of, known_key, season, six_plots, stratum_plan }
 import ./helpers { expect_names, read_name, tricks }
+import ./quadrat { reserves, select }
 
 // Expects the text to be safe to print, and a reader who goes by its quotes to find just these
 // drops, each with the whole of its reason.
@@ -57,6 +58,16 @@ test "a replacement's text has its drops and its reserves, in rank order" {
     == `confirmed; stratum wetland: dropped W1 ("flooded"), W4 ("access refused"), and surveyed W5`
   expect verdict(six_plots(), flooded(["W1", "W2"]), ["W5", "W4"])
     == `confirmed; stratum wetland: dropped W2 ("flooded"), W1 ("flooded"), and surveyed W4, W5`
+}
+
+test "strata come in order of their names' bytes, and not of the numbers in them" {
+  plan = stratum_plan("zone 10", ["W1", "W2", "W3", "W4", "W5", "W6"], 2, reserves: 3)
+    .beside(stratum_plan("zone 2", ["S1", "S2", "S3", "S4"], 1, reserves: 1))
+  expect ids_of(select(known_key, plan.plots, plan.quotas)) == ["W2", "W1", "S4"]
+  expect ids_of(reserves(known_key, plan.plots, plan.quotas)) == ["W4", "W5", "W6", "S2"]
+  expect verdict(plan, flooded(["S4", "W1"]), ["S2", "W2", "W4"])
+    == `confirmed; stratum "zone 10": dropped W1 ("flooded"), and surveyed W4`
+      + `; stratum "zone 2": dropped S4 ("flooded"), and surveyed S2`
 }
 
 test "a reason can't pass for a second drop, and is never cut off" {

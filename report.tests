@@ -1,5 +1,5 @@
 import ./cross_checks { audited, verdict }
-import ./fixtures { Plan, flooded, known_key, plan_of, season, wetland_plan, zero_key }
+import ./fixtures { Plan, flooded, known_key, plan_of, season, six_plots, wetland_plan, zero_key }
 import ./helpers { expect_names, note_on, tricks }
 import ./plain { plain_select }
 import ./quadrat { SurveyKey, audit }
@@ -93,6 +93,14 @@ test "another key is refused, even if it selects the same plots" {
 test "a wrong key comes before a bad plan or a bad drop" {
   plan = season(reserves: each(3, 5))
   expect audited(plan, flooded(["W9"]), [], key: zero_key) fails Discrepancy(:wrong_key)
+}
+
+// This is why a reviewer has to use the plan as it was published.
+test "the commitment covers only the key, and not the plot list" {
+  var plan = six_plots()
+  expect audited(plan, [], ["W2", "W4"]) fails Discrepancy(found) and found == :not_selected("W4")
+  plan.plots.retain(plot => plot.id != "W1")
+  expect audited(plan, [], ["W2", "W4"]) == []
 }
 
 // Sent to a terminal as it is, this erases the line, writes "confirmed" and hides the rest.

@@ -1,5 +1,5 @@
-import ./cross_checks { audited, outcome }
-import ./fixtures { Plan, drops_of, flooded, ids_of, known_key, plan_of, season }
+import ./cross_checks { audited, outcome, verdict }
+import ./fixtures { Plan, drops_of, flooded, ids_of, known_key, plan_of, season, six_plots }
 import ./helpers { expect_names, note_on, tricks }
 import ./plain { plain_faults, plain_replacements, plain_select }
 import ./quadrat { Replacement, audit_with_drops, revised_selection }
@@ -61,6 +61,16 @@ test "a reserve that has come in can be dropped too, in any order of the lists" 
     Replacement { stratum: "slope", dropped: [three_drops[1]], surveyed: ["S2"] },
     Replacement { stratum: "wetland", dropped: [three_drops[2], three_drops[0]], surveyed: ["W5"] },
   ]
+}
+
+test "drops may use up every plot of a stratum, but go no further" {
+  plan = six_plots(reserves: 4)
+  drops = flooded(["W5", "W4", "W1", "W2"])
+  expect verdict(plan, drops, ["W3", "W6"])
+    == `confirmed; stratum wetland: dropped W2 ("flooded"), W1 ("flooded"), W4 ("flooded"), `
+      + `W5 ("flooded"), and surveyed W6, W3`
+  expect outcome(plan, drops + flooded(["W6"]))
+    == "stratum wetland has 5 drops, but only 4 reserves"
 }
 
 test "a plot that's dropped twice doesn't count as two drops" {

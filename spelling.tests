@@ -1,10 +1,12 @@
 import ./cross_checks { audited, ending_of, outcome, revised, verdict }
-import ./fixtures { Plan, drops_of, flooded, ids_of, season, wetland_plan, zero_key }
+import ./fixtures {
+  Plan, drops_of, flooded, ids_of, known_key, season, stratum_plan, wetland_plan, zero_key,
+}
 import ./helpers { expect_names, tricks }
 import ./plain { plain_check_clear, plain_select, plain_spelling }
 import ./quadrat {
   BadReason, Discrepancy, DropError, PlanError, Replacement, SurveyKey, audit_with_drops,
-  audit_with_drops_forgiving_case,
+  audit_with_drops_forgiving_case, select,
 }
 
 fn small_letters() -> Plan {
@@ -140,6 +142,18 @@ test "a drop never takes out another plot that differs only by case" {
     == "plot ab was dropped, but could be Ab or aB, so spell it as it's listed"
 }
 
+test "plots that differ only by case are kept apart across strata" {
+  plan = wetland_plan(["W1", "W2", "W4"], 2, reserves: 1)
+    .beside(stratum_plan("slope", ["w1", "w3"], 1, reserves: 1))
+  expect ids_of(select(known_key, plan.plots, plan.quotas)) == ["w1", "W2", "W1"]
+  expect outcome(plan, flooded(["w1"])) == "w3 W2 W1"
+  expect outcome(plan, flooded(["W1"])) == "w1 W2 W4"
+  expect audited(plan, flooded(["w1", "W1"]), ["W3", "w2", "w4"], :forgiving) == [
+    Replacement { stratum: "slope", dropped: flooded(["w1"]), surveyed: ["w3"] },
+    Replacement { stratum: "wetland", dropped: flooded(["W1"]), surveyed: ["W4"] },
+  ]
+}
+
 test "a listed spelling names its own plot, whatever else is like it" {
   expect verdict(twins(), [], ["w3", "aB"], :forgiving) == "confirmed"
   expect verdict(twins(), [], ["w3", "Ab"], :forgiving)
@@ -149,6 +163,13 @@ test "a listed spelling names its own plot, whatever else is like it" {
 
 test "a reported identifier that fits several plots names none, even if just one is selected" {
   plan = wetland_plan(["Ab", "aB"], each(1, 2))
+  expect verdict(plan, [], ["ab"], :forgiving)
+    == "plot ab was reported, but could be Ab or aB, so spell it as it's listed"
+}
+
+test "a plot makes an identifier unclear even if its stratum's quota is 0" {
+  plan = stratum_plan("slope", ["aB"], 1).beside(wetland_plan(["Ab"], 0))
+  expect verdict(plan, [], ["aB"]) == "confirmed"
   expect verdict(plan, [], ["ab"], :forgiving)
     == "plot ab was reported, but could be Ab or aB, so spell it as it's listed"
 }
