@@ -17,6 +17,7 @@ import ./replacements
 import ./report
 import ./revision
 import ./rules
+import ./selection
 import ./spelling
 
 pub type SurveyKey = keys.SurveyKey
@@ -69,7 +70,7 @@ pub fn select(key: SurveyKey, plots: [Plot], quotas: [Quota]) -> List<Plot> fail
   claim if succeeds { rules.is_in_order(key, result) }
 
   by_name = quotas.sorted_by(quota => quota.stratum[..])
-  select_from(key, plan.ids_by_stratum(plots, by_name), by_name, proof_only(plots))
+  selection.choose(key, plan.ids_by_stratum(plots, by_name), by_name, proof_only(plots))
 }
 
 // Returns the plots that rank next after each stratum's selection, as many as its reserves. They're
@@ -125,7 +126,7 @@ pub fn revised_selection(
 
   by_name = quotas.sorted_by(quota => quota.stratum[..])
   groups = revision.ids_left(key, plots, by_name, drops)
-  select_from(key, groups, by_name, proof_only(left))
+  selection.choose(key, groups, by_name, proof_only(left))
 }
 
 // Confirms that the revealed key is the one that was committed to, and that `reported` has the
@@ -354,65 +355,6 @@ pub fn audit_with_drops_forgiving_case(
     if fault is Discrepancy(:not_selected(id)) { spelling.check_clear(plots, :report, id) }
     fail fault
   }
-}
-
-// `groups` are the plots of each quota's stratum. The whole list is only there for the claims.
-fn select_from(
-  key: SurveyKey,
-  groups: [List<Str>],
-  by_name: [Quota],
-  plots: ProofOnly<List<Plot>>,
-) -> List<Plot> {
-  proved require plan.can_fill(groups, plots, by_name)
-  proved require by_name.strictly_sorted((a, b) => a.stratum < b.stratum)
-  proved require plots.all_distinct(plot => plot.id)
-  claim rules.meets_quotas(result, by_name)
-  claim rules.is_drawn_from(result, plots)
-  claim rules.skips_none(key, result, plots)
-  claim rules.is_in_order(key, result)
-
-  var chosen = List<Plot>()
-  for at, quota in by_name {
-    // Each rule holds for the strata that are done.
-    invariant every plot in chosen {
-      any done in by_name[..at] { done.stratum == plot.stratum }
-    }
-
-    invariant rules.meets_quotas(chosen, by_name[..at])
-    invariant rules.is_drawn_from(chosen, plots)
-    invariant rules.skips_none(key, chosen, plots)
-
-    // The strata come in order of name, so appending one keeps the order.
-    invariant rules.is_in_order(key, chosen)
-
-    picks = select_in_stratum(key, groups[at], quota, plots)
-
-    // Each stratum is filled just once. Without these steps, proving the quotas takes a long
-    // search.
-    prove chosen.count(plot => plot.stratum == quota.stratum) == 0
-    prove every done in by_name[..at] { picks.count(plot => plot.stratum == done.stratum) == 0 }
-
-    chosen.append(picks)
-  }
-
-  chosen
-}
-
-// `ids` are the plots of the quota's stratum. The whole list is only there for the claims.
-fn select_in_stratum(
-  key: SurveyKey,
-  ids: [Str],
-  quota: Quota,
-  plots: ProofOnly<List<Plot>>,
-) -> List<Plot> {
-  proved require plan.lists_stratum(ids, plots, quota.stratum), quota.count <= ids.size
-  proved require plots.all_distinct(plot => plot.id)
-  claim result.size == quota.count and every plot in result { plot.stratum == quota.stratum }
-  claim rules.is_drawn_from(result, plots)
-  claim rules.skips_none(key, result, plots)
-  claim rules.is_in_order(key, result)
-
-  ranking.lowest(key, ids, quota.count).map(id => Plot { id, stratum: quota.stratum })
 }
 
 fn reserves_in_stratum(
