@@ -122,11 +122,16 @@ pub proof fn stratum_is_distinct(ids: [Str], plots: [Plot], stratum: Str) {
   claim ids.all_distinct(id => id)
 }
 
-// Whether `groups` has the identifiers in each quota's stratum, and enough of them to fill it.
+// Whether `groups` has the identifiers in each quota's stratum.
+pub spec fn lists_strata(groups: [List<Str>], plots: [Plot], quotas: [Quota]) -> Bool {
+  groups.size == quotas.size
+    and every at, quota in quotas { lists_stratum(groups[at], plots, quota.stratum) }
+}
+
+// Whether it also has enough of them to fill each quota.
 pub spec fn can_fill(groups: [List<Str>], plots: [Plot], quotas: [Quota]) -> Bool {
-  groups.size == quotas.size and every at, quota in quotas {
-    lists_stratum(groups[at], plots, quota.stratum) and quota.count <= groups[at].size
-  }
+  lists_strata(groups, plots, quotas)
+    and every at, quota in quotas { quota.count <= groups[at].size }
 }
 
 // Checks the whole plan, and returns the identifiers in each quota's stratum.
@@ -134,10 +139,7 @@ pub fn ids_by_stratum(plots: [Plot], quotas: [Quota]) -> List<List<Str>> fails P
   claim succeeds == is_valid(plots, quotas)
   claim if fails fault { has_fault(plots, quotas, fault) }
   claim (fails :bad_name(_)) == not has_good_names(plots, quotas)
-  claim if succeeds {
-    result.size == quotas.size
-      and every at, quota in quotas { lists_stratum(result[at], plots, quota.stratum) }
-  }
+  claim if succeeds { lists_strata(result, plots, quotas) }
 
   // This comes first, since a bad name is often the cause of the other faults.
   check_names(plots, quotas)

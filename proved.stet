@@ -12,6 +12,7 @@ import ./plan { Plot, Quota }
 import ./quadrat { rank, reserves, revised_selection, select }
 import ./ranking
 import ./reasons
+import ./reserving
 import ./revision { Drop, is_dropped, undropped }
 import ./rules
 import ./spelling { are_alike, as_listed }

@@ -15,6 +15,7 @@ import ./plan
 import ./ranking
 import ./replacements
 import ./report
+import ./reserving
 import ./revision
 import ./rules
 import ./selection
@@ -81,21 +82,11 @@ pub fn reserves(key: SurveyKey, plots: [Plot], quotas: [Quota]) -> List<Plot> fa
   claim succeeds == plan.is_valid(plots, quotas)
   claim if fails fault { plan.has_fault(plots, quotas, fault) }
   claim (fails :bad_name(_)) == not plan.has_good_names(plots, quotas)
-  claim if succeeds { rules.are_reserves(key, result, plots, quotas) }
+  claim if succeeds { reserving.are_reserves(key, result, plots, quotas) }
   claim if succeeds { rules.is_in_order(key, result) }
 
   by_name = quotas.sorted_by(quota => quota.stratum[..])
-  groups = plan.ids_by_stratum(plots, by_name)
-
-  var waiting = List<Plot>()
-  for at, quota in by_name {
-    invariant rules.are_reserves(key, waiting, plots, by_name[..at])
-    invariant rules.is_in_order(key, waiting)
-
-    waiting.append(reserves_in_stratum(key, groups[at], quota, proof_only(plots)))
-  }
-
-  waiting
+  reserving.list(key, plan.ids_by_stratum(plots, by_name), by_name, proof_only(plots))
 }
 
 // Returns each stratum's lowest-ranked plots that aren't dropped, as many as its quota, in the same
@@ -355,35 +346,4 @@ pub fn audit_with_drops_forgiving_case(
     if fault is Discrepancy(:not_selected(id)) { spelling.check_clear(plots, :report, id) }
     fail fault
   }
-}
-
-fn reserves_in_stratum(
-  key: SurveyKey,
-  ids: [Str],
-  quota: Quota,
-  plots: ProofOnly<List<Plot>>,
-) -> List<Plot> {
-  proved require plan.lists_stratum(ids, plots, quota.stratum),
-    quota.count + quota.reserves <= ids.size
-  proved require plots.all_distinct(plot => plot.id)
-  claim every plot in result {
-    plots.has(plot) and rules.is_reserve(key, plots, quota, plot)
-  }
-
-  claim every plot in plots {
-    if rules.is_reserve(key, plots, quota, plot) { result.has(plot) }
-  }
-
-  claim rules.is_in_order(key, result)
-
-  prove every plot in plots {
-    if plot.stratum == quota.stratum {
-      rules.place(key, plots, plot) == ranking.place(key, ids, plot.id)
-    }
-  } by {
-    rules.place_in_stratum(key, plots, ids, plot)
-  }
-
-  next = ranking.next_lowest(key, ids, quota.count, quota.reserves)
-  next.map(id => Plot { id, stratum: quota.stratum })
 }

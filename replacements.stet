@@ -3,8 +3,8 @@
 import ./keys { SurveyKey }
 import ./plan { Plot, PlanError, Quota }
 import ./ranking
+import ./reserving
 import ./revision { Drop }
-import ./rules
 
 // A stratum's drops, and the identifiers of the reserves that were surveyed. Both are in rank
 // order.
@@ -98,11 +98,14 @@ spec fn lists_surveyed(
 ) -> Bool {
   listed.strictly_sorted((a, b) => ranking.precedes(key, a, b))
     and (every id in listed {
-      reported.has(id)
-        and any plot in plots { plot.id == id and rules.is_reserve(key, plots, quota, plot) }
+      reported.has(id) and any plot in plots {
+        plot.id == id and reserving.is_reserve(key, plots, quota, plot)
+      }
     })
     and every plot in plots {
-      if rules.is_reserve(key, plots, quota, plot) and reported.has(plot.id) { listed.has(plot.id) }
+      if reserving.is_reserve(key, plots, quota, plot) and reported.has(plot.id) {
+        listed.has(plot.id)
+      }
     }
 }
 
@@ -157,8 +160,10 @@ pub fn list(
     dropped = drops_among(key, groups[at], reasons)
     proof drops_are_listed(key, dropped, groups[at], reasons, plots, quota.stratum, drops)
     if dropped.is_empty() { continue }
-    surveyed =
-      surveyed_among(key, groups[at], quota, visited, proof_only(plots), proof_only(reported))
+
+    waiting = reserving.in_stratum(key, groups[at], quota, proof_only(plots))
+    surveyed = waiting.filter(id => visited.has(id)).map(id => Text(id))
+    proof surveyed_are_listed(key, surveyed, waiting, visited, plots, quota, reported)
     found.push(Replacement { stratum: quota.stratum, dropped, surveyed })
   }
 
@@ -179,40 +184,6 @@ fn drops_among(key: SurveyKey, ids: [Str], reasons: Map<Str, Str>) -> List<Drop>
   ranked = ranking.lowest(key, lost, lost.size)
   proof pigeonhole(ranked, id => id, lost)
   ranked.map(id => Drop { id, reason: reasons[id] })
-}
-
-// `ids` are the plots of the quota's stratum. The whole lists are only there for the claims.
-fn surveyed_among(
-  key: SurveyKey,
-  ids: [Str],
-  quota: Quota,
-  visited: Set<Str>,
-  plots: ProofOnly<List<Plot>>,
-  reported: ProofOnly<List<Text>>,
-) -> List<Text> {
-  proved require plan.lists_stratum(ids, plots, quota.stratum),
-    quota.count + quota.reserves <= ids.size
-  proved require plots.all_distinct(plot => plot.id)
-  proved require every id in ids { visited.has(id) == reported.has(id) }
-  claim lists_surveyed(key, result, plots, quota, reported)
-
-  prove every plot in plots {
-    if plot.stratum == quota.stratum {
-      rules.place(key, plots, plot) == ranking.place(key, ids, plot.id)
-    }
-  } by {
-    rules.place_in_stratum(key, plots, ids, plot)
-  }
-
-  spare = ranking.next_lowest(key, ids, quota.count, quota.reserves)
-  seen = spare.filter(id => visited.has(id))
-  surveyed = seen.map(id => Text(id))
-  prove every id in seen { surveyed.has(id) }
-  prove every plot in plots {
-    if rules.is_reserve(key, plots, quota, plot) { ids.has(plot.id) and spare.has(plot.id) }
-  }
-
-  surveyed
 }
 
 proof fn drops_are_listed(
@@ -243,4 +214,21 @@ proof fn drops_are_listed(
   prove every drop in drops {
     if is_in_stratum(plots, stratum, drop.id) { ids.has(drop.id) }
   }
+}
+
+proof fn surveyed_are_listed(
+  key: SurveyKey,
+  listed: [Text],
+  waiting: [Str],
+  visited: Set<Str>,
+  plots: [Plot],
+  quota: Quota,
+  reported: [Text],
+) {
+  require reserving.lists_reserves(key, waiting, plots, quota)
+  require every id in waiting { visited.has(id) == reported.has(id) }
+  require listed == waiting.filter(id => visited.has(id)).map(id => Text(id))
+  claim lists_surveyed(key, listed, plots, quota, reported)
+
+  prove every id in waiting.filter(id => visited.has(id)) { listed.has(id) }
 }

@@ -3,7 +3,7 @@ import ./fixtures {
   Plan, flooded, ids_of, known_key, plan_of, season, tied_first, tied_second, wetland_plan,
 }
 import ./plain { plain_reserves }
-import ./quadrat { Discrepancy, SurveyKey, check_plan, reserves, select }
+import ./quadrat { Discrepancy, check_plan, reserves, select }
 
 fn season_reserves(count: Size, spare: Size) -> List<Text> {
   Plan { plots, quotas } = season(count, spare)

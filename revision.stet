@@ -5,7 +5,7 @@ import ./names { NameFlaw }
 import ./plan { Plot, PlanError, Quota, counted }
 import ./ranking
 import ./reasons
-import ./rules
+import ./reserving
 
 // A plot that couldn't be reached, and why, such as "flooded".
 pub data Drop { id: Text, reason: Text }
@@ -82,7 +82,7 @@ pub spec fn is_dropped_early(
 ) -> Bool {
   plot.stratum == quota.stratum
     and is_dropped(drops, plot.id)
-    and rules.place(key, undropped(plots, drops), plot) >= quota.count
+    and reserving.place(key, undropped(plots, drops), plot) >= quota.count
 }
 
 // Whether the drops really have this fault, in the plot or the stratum that it names.
@@ -202,14 +202,7 @@ fn left_in_stratum(
   lost = ids.filter(id => dropped.has(id))
   kept = ids.filter(id => not dropped.has(id))
   proof split_by_drops(ids, plots, quota.stratum, drops, dropped)
-  prove every plot in plots {
-    if plot.stratum == quota.stratum {
-      rules.place(key, undropped(plots, drops), plot) == ranking.place(key, kept, plot.id)
-    }
-  } by {
-    rules.place_in_stratum(key, undropped(plots, drops), kept, plot)
-  }
-
+  proof reserving.places_in_stratum(key, undropped(plots, drops), kept, quota.stratum)
   prove every plot in plots {
     if plot.stratum == quota.stratum and is_dropped(drops, plot.id) { lost.has(plot.id) }
   }

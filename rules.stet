@@ -35,32 +35,3 @@ pub spec fn is_in_order(key: SurveyKey, chosen: [Plot]) -> Bool {
     every i in 0..j { is_listed_before(key, chosen[i], chosen[j]) }
   }
 }
-
-// How many plots of the same stratum come before this one.
-pub spec fn place(key: SurveyKey, plots: [Plot], plot: Plot) -> Int {
-  plots.count(other => other.stratum == plot.stratum and precedes(key, other.id, plot.id))
-}
-
-// Whether the plot is among the next in rank after this quota's selection.
-pub spec fn is_reserve(key: SurveyKey, plots: [Plot], quota: Quota, plot: Plot) -> Bool {
-  plot.stratum == quota.stratum
-    and quota.count <= place(key, plots, plot) < quota.count + quota.reserves
-}
-
-// Whether `found` has all the reserves of these quotas, and no other plot.
-pub spec fn are_reserves(key: SurveyKey, found: [Plot], plots: [Plot], quotas: [Quota]) -> Bool {
-  (every plot in found {
-    plots.has(plot) and any quota in quotas { is_reserve(key, plots, quota, plot) }
-  })
-    and every quota in quotas {
-      every plot in plots {
-        if is_reserve(key, plots, quota, plot) { found.has(plot) }
-      }
-    }
-}
-
-// A plot's place is the same among all the plots as among its own stratum's identifiers.
-pub proof fn place_in_stratum(key: SurveyKey, plots: [Plot], ids: [Str], plot: Plot) {
-  require plan.lists_stratum(ids, plots, plot.stratum)
-  claim place(key, plots, plot) == ranking.place(key, ids, plot.id)
-}

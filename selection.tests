@@ -1,7 +1,7 @@
 import ./fixtures { Plan, known_key, plan_of }
 import ./helpers { retyped }
 import ./plain { plain_select }
-import ./quadrat { Plot, Quota, SurveyKey, rank, select }
+import ./quadrat { rank, select }
 
 // These would be one plot or one stratum if they were tidied up, or cut short.
 const lookalikes: List<Text> = [

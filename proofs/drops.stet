@@ -7,7 +7,7 @@ proof fn chosen_by_place(key: SurveyKey, plots: [Plot], quota: Quota, chosen: [P
   require plots.all_distinct(each => each.id), plots.has(plot), plot.stratum == quota.stratum
   require rules.is_drawn_from(chosen, plots), rules.skips_none(key, chosen, plots)
   require chosen.count(each => each.stratum == quota.stratum) == quota.count
-  claim chosen.has(plot) == (rules.place(key, plots, plot) < quota.count)
+  claim chosen.has(plot) == (reserving.place(key, plots, plot) < quota.count)
 
   picks = chosen.filter(each => each.stratum == quota.stratum)
   earlier =
@@ -20,8 +20,8 @@ proof fn chosen_by_place(key: SurveyKey, plots: [Plot], quota: Quota, chosen: [P
 }
 
 proof fn place_after_drops(key: SurveyKey, plots: [Plot], drops: [Drop], plot: Plot) {
-  claim rules.place(key, plots, plot)
-    <= rules.place(key, undropped(plots, drops), plot)
+  claim reserving.place(key, plots, plot)
+    <= reserving.place(key, undropped(plots, drops), plot)
       + revision.dropped_count(plots, drops, plot.stratum)
 }
 
@@ -46,8 +46,8 @@ proof fn same_fit(
   prove revision.dropped_count(plots, drops, quota.stratum)
     == revision.dropped_count(other_plots, other_drops, quota.stratum)
   prove every plot in plots {
-    rules.place(key, undropped(plots, drops), plot)
-      == rules.place(key, undropped(other_plots, other_drops), plot)
+    reserving.place(key, undropped(plots, drops), plot)
+      == reserving.place(key, undropped(other_plots, other_drops), plot)
   }
 }
 
@@ -79,7 +79,7 @@ proof fn one_plot_swapped(
   require fewer == plots.filter(plot => plot != lost)
   require quotas.has(quota),
     quota.stratum == lost.stratum,
-    rules.place(key, fewer, lost) < quota.count
+    reserving.place(key, fewer, lost) < quota.count
   require is_selection(key, plots, quotas, before), is_selection(key, fewer, quotas, after)
   claim swaps_one(before, after, lost)
 
@@ -100,9 +100,9 @@ proof fn one_plot_swapped(
 
 proof fn place_without(key: SurveyKey, plots: [Plot], fewer: [Plot], lost: Plot, plot: Plot) {
   require fewer == plots.filter(each => each != lost)
-  claim rules.place(key, fewer, plot) <= rules.place(key, plots, plot)
+  claim reserving.place(key, fewer, plot) <= reserving.place(key, plots, plot)
   claim if plot == lost or plot.stratum != lost.stratum {
-    rules.place(key, fewer, plot) == rules.place(key, plots, plot)
+    reserving.place(key, fewer, plot) == reserving.place(key, plots, plot)
   }
 }
 
