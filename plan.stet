@@ -134,6 +134,11 @@ pub spec fn can_fill(groups: [List<Str>], plots: [Plot], quotas: [Quota]) -> Boo
     and every at, quota in quotas { quota.count <= groups[at].size }
 }
 
+// Every result lists its strata in this order.
+pub fn in_name_order(quotas: [Quota]) -> List<Quota> {
+  quotas.sorted_by(quota => quota.stratum[..])
+}
+
 // Checks the whole plan, and returns the identifiers in each quota's stratum.
 pub fn ids_by_stratum(plots: [Plot], quotas: [Quota]) -> List<List<Str>> fails PlanError {
   claim succeeds == is_valid(plots, quotas)

@@ -70,7 +70,7 @@ pub fn select(key: SurveyKey, plots: [Plot], quotas: [Quota]) -> List<Plot> fail
   claim if succeeds { rules.skips_none(key, result, plots) }
   claim if succeeds { rules.is_in_order(key, result) }
 
-  by_name = quotas.sorted_by(quota => quota.stratum[..])
+  by_name = plan.in_name_order(quotas)
   selection.choose(key, plan.ids_by_stratum(plots, by_name), by_name, proof_only(plots))
 }
 
@@ -85,7 +85,7 @@ pub fn reserves(key: SurveyKey, plots: [Plot], quotas: [Quota]) -> List<Plot> fa
   claim if succeeds { reserving.are_reserves(key, result, plots, quotas) }
   claim if succeeds { rules.is_in_order(key, result) }
 
-  by_name = quotas.sorted_by(quota => quota.stratum[..])
+  by_name = plan.in_name_order(quotas)
   reserving.list(key, plan.ids_by_stratum(plots, by_name), by_name, proof_only(plots))
 }
 
@@ -115,9 +115,8 @@ pub fn revised_selection(
   claim if succeeds { rules.skips_none(key, result, left) }
   claim if succeeds { rules.is_in_order(key, result) }
 
-  by_name = quotas.sorted_by(quota => quota.stratum[..])
-  groups = revision.ids_left(key, plots, by_name, drops)
-  selection.choose(key, groups, by_name, proof_only(left))
+  by_name = plan.in_name_order(quotas)
+  revision.choose(key, plan.ids_by_stratum(plots, by_name), by_name, plots, drops)
 }
 
 // Confirms that the revealed key is the one that was committed to, and that `reported` has the
@@ -206,8 +205,11 @@ pub fn audit_with_drops(
     == (is_committed_key and not plan.has_good_names(plots, quotas))
 
   if key.commitment() != commitment { fail Discrepancy.wrong_key }
-  report.compare(reported, revised_selection(key, plots, quotas, drops), drops)
-  replacements.list(key, plots, quotas, drops, reported)
+
+  by_name = plan.in_name_order(quotas)
+  groups = plan.ids_by_stratum(plots, by_name)
+  report.compare(reported, revision.choose(key, groups, by_name, plots, drops), drops)
+  replacements.list(key, groups, by_name, proof_only(plots), drops, reported)
 }
 
 // Like `revised_selection`, but a drop's identifier may differ from its plot's in the case of the

@@ -1,7 +1,7 @@
 // What an audit shows its reviewer of each stratum's drops, since only a person can judge a reason.
 
 import ./keys { SurveyKey }
-import ./plan { Plot, PlanError, Quota }
+import ./plan { Plot, Quota }
 import ./ranking
 import ./reserving
 import ./revision { Drop }
@@ -113,20 +113,21 @@ spec fn is_in_stratum(plots: [Plot], stratum: Str, id: Str) -> Bool {
   any plot in plots { plot.id == id and plot.stratum == stratum }
 }
 
-// Returns a Replacement for each stratum that has a drop, by name.
+// Returns a Replacement for each stratum that has a drop, by name. `groups` are the plots of each
+// quota's stratum, in a plan that's been accepted. The whole list is only there for the claims.
 pub fn list(
   key: SurveyKey,
-  plots: [Plot],
-  quotas: [Quota],
+  groups: [List<Str>],
+  by_name: [Quota],
+  plots: ProofOnly<List<Plot>>,
   drops: [Drop],
   reported: [Text],
-) -> List<Replacement> fails PlanError {
+) -> List<Replacement> {
+  proved require plan.is_valid(plots, by_name), plan.lists_strata(groups, plots, by_name)
+  proved require by_name.strictly_sorted((a, b) => a.stratum < b.stratum)
   proved require drops.all_distinct(drop => drop.id)
-  claim succeeds == plan.is_valid(plots, quotas)
-  claim if succeeds { are_right(key, result, plots, quotas, drops, reported) }
+  claim are_right(key, result, plots, by_name, drops, reported)
 
-  by_name = quotas.sorted_by(quota => quota.stratum[..])
-  groups = plan.ids_by_stratum(plots, by_name)
   reasons = Map.of(drops, drop => (drop.id[..], drop.reason[..]))
   visited = Set.of(reported.map(id => id[..]))
 
@@ -161,7 +162,7 @@ pub fn list(
     proof drops_are_listed(key, dropped, groups[at], reasons, plots, quota.stratum, drops)
     if dropped.is_empty() { continue }
 
-    waiting = reserving.in_stratum(key, groups[at], quota, proof_only(plots))
+    waiting = reserving.in_stratum(key, groups[at], quota, plots)
     surveyed = waiting.filter(id => visited.has(id)).map(id => Text(id))
     proof surveyed_are_listed(key, surveyed, waiting, visited, plots, quota, reported)
     found.push(Replacement { stratum: quota.stratum, dropped, surveyed })

@@ -2,10 +2,12 @@
 
 import ./keys { SurveyKey }
 import ./names { NameFlaw }
-import ./plan { Plot, PlanError, Quota, counted }
+import ./plan { Plot, Quota, counted }
 import ./ranking
 import ./reasons
 import ./reserving
+import ./rules
+import ./selection
 
 // A plot that couldn't be reached, and why, such as "flooded".
 pub data Drop { id: Text, reason: Text }
@@ -126,17 +128,42 @@ spec fn has_fault_of_fit(
   }
 }
 
-// Checks the drops, and returns the identifiers that are left in each quota's stratum.
-pub fn ids_left(key: SurveyKey, plots: [Plot], quotas: [Quota], drops: [Drop]) -> List<List<Str>>
-    fails PlanError | DropError {
-  claim succeeds == (plan.is_valid(plots, quotas) and are_valid(key, plots, quotas, drops))
-  claim if fails PlanError(fault) { plan.has_fault(plots, quotas, fault) }
-  claim if fails DropError(fault) { has_fault(key, plots, quotas, drops, fault) }
-  claim (fails PlanError(_)) == not plan.is_valid(plots, quotas)
-  claim (fails PlanError(:bad_name(_))) == not plan.has_good_names(plots, quotas)
+// Checks the drops, and returns the revised selection. `groups` are the plots of each quota's
+// stratum, in a plan that's been accepted.
+pub fn choose(
+  key: SurveyKey,
+  groups: [List<Str>],
+  by_name: [Quota],
+  plots: [Plot],
+  drops: [Drop],
+) -> List<Plot> fails DropError {
+  spec left = undropped(plots, drops)
+
+  proved require plan.is_valid(plots, by_name), plan.lists_strata(groups, plots, by_name)
+  proved require by_name.strictly_sorted((a, b) => a.stratum < b.stratum)
+  claim succeeds == are_valid(key, plots, by_name, drops)
+  claim if fails fault { has_fault(key, plots, by_name, drops, fault) }
+  claim if succeeds { rules.meets_quotas(result, by_name) }
+  claim if succeeds { rules.is_drawn_from(result, left) }
+  claim if succeeds { rules.skips_none(key, result, left) }
+  claim if succeeds { rules.is_in_order(key, result) }
+
+  selection.choose(key, ids_left(key, groups, by_name, plots, drops), by_name, proof_only(left))
+}
+
+// Checks the drops, and returns the identifiers that are left in each of `groups`.
+fn ids_left(
+  key: SurveyKey,
+  groups: [List<Str>],
+  quotas: [Quota],
+  plots: [Plot],
+  drops: [Drop],
+) -> List<List<Str>> fails DropError {
+  proved require plan.is_valid(plots, quotas), plan.lists_strata(groups, plots, quotas)
+  claim succeeds == are_valid(key, plots, quotas, drops)
+  claim if fails fault { has_fault(key, plots, quotas, drops, fault) }
   claim if succeeds { plan.can_fill(result, undropped(plots, drops), quotas) }
 
-  groups = plan.ids_by_stratum(plots, quotas)
   dropped = dropped_ids(plots, drops)
 
   var left = List<List<Str>>()
