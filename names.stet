@@ -1,6 +1,6 @@
 // The rule for a plot's identifier and a stratum's name: a printed list has to show all of it.
 
-// Why a name is bad.
+// What's wrong with a name, or with a drop's reason, which has its own rule in reasons.stet.
 pub type NameFlaw = empty | stray_space | hidden_character(Char)
 
 // Whether `c` is a control, a blank other than the space, or an invisible mark. The list is fixed,
@@ -38,7 +38,7 @@ pub spec fn is_good(name: Str) -> Bool {
   name.size > 0 and not has_stray_space(chars) and every c in chars { not is_hidden(c) }
 }
 
-// Whether the name really is bad for this reason.
+// Whether the name really has this flaw.
 pub spec fn has_flaw(name: Str, flaw: NameFlaw) -> Bool {
   chars = name.chars.remaining()
   match flaw {
@@ -55,7 +55,7 @@ spec fn has_stray_space(chars: [Char]) -> Bool {
   }
 }
 
-// Returns a reason why the name is bad, or none if it's good.
+// Returns one of the name's flaws, or none if it's good.
 pub fn find_flaw(name: Str) -> NameFlaw? {
   claim (result is none) == is_good(name)
   claim if result is some(flaw) { has_flaw(name, flaw) }
@@ -82,19 +82,4 @@ pub fn find_flaw(name: Str) -> NameFlaw? {
   }
 
   if previous == ' ' { :stray_space } else { none }
-}
-
-// Says what's wrong, in words that follow their subject.
-pub fn describe(flaw: NameFlaw) -> LogLine {
-  match flaw {
-    :empty => "is empty"
-    :stray_space => "has a stray space"
-    :hidden_character(c) => "has the hidden character U+{Int(c).hex(4).upper_ascii()}"
-  }
-}
-
-// Ends an error about an identifier that names no plot. On a screen, a bad one can look just like a
-// plot's, so this says why it isn't.
-pub fn note_on(id: Str) -> LogLine {
-  if find_flaw(id) is some(flaw) { ": its identifier {describe(flaw)}" } else { "" }
 }

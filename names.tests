@@ -135,7 +135,7 @@ test name_rejection {
   "F\u{e0fff}", "fen" => "plot \"F\u{e0fff}\" has the hidden character U+E0FFF in its name"
 }
 
-test "a long name is cut, but the reason isn't" {
+test "a long name is cut, but its flaw isn't" {
   id = "x".repeat(70_000) + "\u{ad}"
   expect_names(
     name_rejection(id, "fen"),

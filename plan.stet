@@ -3,6 +3,7 @@
 import siphash
 import sorted/numbers
 import ./names { NameFlaw }
+import ./wording { counted, describe_in_name }
 
 // Identifiers and names are compared byte for byte.
 pub data Plot { id: Text, stratum: Text }
@@ -32,19 +33,9 @@ pub data Shortfall { quota: Quota, available: Size }
 pub PlanError is Shown {
   fn text(self) -> LogLine {
     match self {
-      :bad_name(BadName { kind, name, flaw }) => {
-        subject: LogLine = match kind {
-          :plot => "plot {name}"
-          :stratum => "stratum {name}"
-        }
-
-        match flaw {
-          :empty => "{subject} has an empty name"
-          :stray_space => "{subject} has a stray space in its name"
-          :hidden_character(c) => {
-            "{subject} has the hidden character U+{Int(c).hex(4).upper_ascii()} in its name"
-          }
-        }
+      :bad_name(BadName { kind, name, flaw }) => match kind {
+        :plot => "plot {name} {describe_in_name(flaw)}"
+        :stratum => "stratum {name} {describe_in_name(flaw)}"
       }
       :repeated_stratum(name) => "stratum {name} has more than one quota"
       :repeated_plot(id) => "plot {id} is listed more than once"
@@ -58,11 +49,6 @@ pub PlanError is Shown {
       }
     }
   }
-}
-
-// Stands in for `with_noun`, whose two words a LogLine would put in quotes.
-pub fn counted(count: Size, noun: Str) -> LogLine {
-  if count == 1 { "1 {noun}" } else { "{count} {noun}s" }
 }
 
 // Whether a selection can be made from this list with these quotas.

@@ -1,8 +1,8 @@
 // Compares the plots that a team reports with those that its key selects.
 
-import ./names
 import ./plan { Plot }
 import ./revision { Drop }
+import ./wording
 
 // Why an audit failed. All but the first hold a plot's identifier.
 pub type Discrepancy =
@@ -20,7 +20,7 @@ pub Discrepancy is Shown {
       :wrong_key => "the revealed key isn't the one that was committed to"
       :reported_twice(id) => "plot {id} was reported more than once"
       :not_selected(id) =>
-        "plot {id} was reported, but the key doesn't select it{names.note_on(id)}"
+        "plot {id} was reported, but the key doesn't select it{wording.note_on(id)}"
       :not_reported(id) => "plot {id} is selected, but wasn't reported"
       :dropped_and_reported(id) => "plot {id} was both dropped and reported"
     }

@@ -2,12 +2,13 @@
 
 import ./keys { SurveyKey }
 import ./names { NameFlaw }
-import ./plan { Plot, Quota, counted }
+import ./plan { Plot, Quota }
 import ./ranking
 import ./reasons
 import ./reserving
 import ./rules
 import ./selection
+import ./wording { counted }
 
 // A plot that couldn't be reached, and why, such as "flooded".
 pub data Drop { id: Text, reason: Text }
@@ -30,10 +31,10 @@ pub data Excess { quota: Quota, dropped: Size }
 pub DropError is Shown {
   fn text(self) -> LogLine {
     match self {
-      :not_listed(id) => "plot {id} was dropped, but isn't on the plot list{names.note_on(id)}"
+      :not_listed(id) => "plot {id} was dropped, but isn't on the plot list{wording.note_on(id)}"
       :dropped_twice(id) => "plot {id} was dropped more than once"
       :bad_reason(BadReason { drop, flaw }) => {
-        "the reason for dropping plot {drop.id} {names.describe(flaw)}"
+        "the reason for dropping plot {drop.id} {wording.describe(flaw)}"
       }
       :turn_never_came(id) => "plot {id} was dropped, but its turn never came"
       :too_many_drops(Excess { quota, dropped }) => {
