@@ -212,6 +212,13 @@ pub fn audit_with_drops(
   replacements.list(key, groups, by_name, proof_only(plots), drops, reported)
 }
 
+// Each call below respells its identifiers as they're listed, and makes the exact call. In the
+// claims, `dropped` and `visited` are the drops and the report once they're respelled.
+//
+// An unclear identifier is left as it was given, so the exact call refuses it as naming no plot.
+// It's only checked after that, so that any fault before it is still given first, and so that the
+// check, which reads the whole list, runs at most once.
+
 // Like `revised_selection`, but a drop's identifier may differ from its plot's in the case of the
 // letters A to Z. The result and the faults spell a plot as it's listed. An identifier that fits
 // several plots, and isn't one of them exactly, fails with an UnclearId.
@@ -246,10 +253,9 @@ pub fn revised_selection_forgiving_case(
       and id == fault.id
   }
 
-  lost = spelling.respell_drops(plots, drops)
-  revised_selection(key, plots, quotas, lost) catch DropError(:not_listed(id)) {
-    spelling.check_clear(plots, :drop, id)
-    fail DropError.not_listed(id)
+  revised_selection(key, plots, quotas, spelling.respell_drops(plots, drops)) catch fault {
+    if fault is DropError(:not_listed(id)) { spelling.check_clear(plots, :drop, id) }
+    fail fault
   }
 }
 
@@ -283,10 +289,9 @@ pub fn audit_forgiving_case(
       and id == fault.id
   }
 
-  ids = spelling.respell_report(plots, reported)
-  audit(key, commitment, plots, quotas, ids) catch Discrepancy(:not_selected(id)) {
-    spelling.check_clear(plots, :report, id)
-    fail Discrepancy.not_selected(id)
+  audit(key, commitment, plots, quotas, spelling.respell_report(plots, reported)) catch fault {
+    if fault is Discrepancy(:not_selected(id)) { spelling.check_clear(plots, :report, id) }
+    fail fault
   }
 }
 
@@ -341,9 +346,14 @@ pub fn audit_with_drops_forgiving_case(
     }
   }
 
-  lost = spelling.respell_drops(plots, drops)
-  ids = spelling.respell_report(plots, reported)
-  audit_with_drops(key, commitment, plots, quotas, lost, ids) catch fault {
+  audit_with_drops(
+    key,
+    commitment,
+    plots,
+    quotas,
+    spelling.respell_drops(plots, drops),
+    spelling.respell_report(plots, reported),
+  ) catch fault {
     if fault is DropError(:not_listed(id)) { spelling.check_clear(plots, :drop, id) }
     if fault is Discrepancy(:not_selected(id)) { spelling.check_clear(plots, :report, id) }
     fail fault

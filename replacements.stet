@@ -128,11 +128,11 @@ pub fn list(
   proved require drops.all_distinct(drop => drop.id)
   claim are_right(key, result, plots, by_name, drops, reported)
 
-  reasons = Map.of(drops, drop => (drop.id[..], drop.reason[..]))
-  visited = Set.of(reported.map(id => id[..]))
+  reason_by_id = Map.of(drops, drop => (drop.id[..], drop.reason[..]))
+  reported_ids = Set.of(reported.map(id => id[..]))
 
-  prove every drop in drops { reasons.get(drop.id) == drop.reason }
-  prove every id, _ in reasons {
+  prove every drop in drops { reason_by_id.get(drop.id) == drop.reason }
+  prove every id, _ in reason_by_id {
     any drop in drops { drop.id == id }
   }
 
@@ -158,54 +158,60 @@ pub fn list(
     }
 
     proof plan.stratum_is_distinct(groups[at], plots, quota.stratum)
-    dropped = drops_among(key, groups[at], reasons)
-    proof drops_are_listed(key, dropped, groups[at], reasons, plots, quota.stratum, drops)
+    dropped = drops_among(key, groups[at], reason_by_id)
+    proof drops_are_listed(key, dropped, groups[at], reason_by_id, plots, quota.stratum, drops)
     if dropped.is_empty() { continue }
 
     waiting = reserving.in_stratum(key, groups[at], quota, plots)
-    surveyed = waiting.filter(id => visited.has(id)).map(id => Text(id))
-    proof surveyed_are_listed(key, surveyed, waiting, visited, plots, quota, reported)
+    surveyed = waiting.filter(id => reported_ids.has(id)).map(id => Text(id))
+    proof surveyed_are_listed(key, surveyed, waiting, reported_ids, plots, quota, reported)
     found.push(Replacement { stratum: quota.stratum, dropped, surveyed })
   }
 
   found
 }
 
-fn drops_among(key: SurveyKey, ids: [Str], reasons: Map<Str, Str>) -> List<Drop> {
+fn drops_among(key: SurveyKey, ids: [Str], reason_by_id: Map<Str, Str>) -> List<Drop> {
   proved require ids.all_distinct(id => id)
   claim result.strictly_sorted((a, b) => ranking.precedes(key, a.id, b.id))
-  claim every drop in result { ids.has(drop.id) and reasons.get(drop.id) == drop.reason }
+  claim every drop in result {
+    ids.has(drop.id) and reason_by_id.get(drop.id) == drop.reason
+  }
+
   claim every id in ids {
-    if reasons.has(id) {
+    if reason_by_id.has(id) {
       any drop in result { drop.id == id }
     }
   }
 
-  lost = ids.filter(id => reasons.has(id))
-  ranked = ranking.lowest(key, lost, lost.size)
-  proof pigeonhole(ranked, id => id, lost)
-  ranked.map(id => Drop { id, reason: reasons[id] })
+  dropped_here = ids.filter(id => reason_by_id.has(id))
+  ranked = ranking.lowest(key, dropped_here, dropped_here.size)
+  proof pigeonhole(ranked, id => id, dropped_here)
+  ranked.map(id => Drop { id, reason: reason_by_id[id] })
 }
 
 proof fn drops_are_listed(
   key: SurveyKey,
   listed: [Drop],
   ids: [Str],
-  reasons: Map<Str, Str>,
+  reason_by_id: Map<Str, Str>,
   plots: [Plot],
   stratum: Str,
   drops: [Drop],
 ) {
   require plan.lists_stratum(ids, plots, stratum)
-  require every drop in drops { reasons.get(drop.id) == drop.reason }
-  require every id, _ in reasons {
+  require every drop in drops { reason_by_id.get(drop.id) == drop.reason }
+  require every id, _ in reason_by_id {
     any drop in drops { drop.id == id }
   }
 
   require listed.strictly_sorted((a, b) => ranking.precedes(key, a.id, b.id))
-  require every drop in listed { ids.has(drop.id) and reasons.get(drop.id) == drop.reason }
+  require every drop in listed {
+    ids.has(drop.id) and reason_by_id.get(drop.id) == drop.reason
+  }
+
   require every id in ids {
-    if reasons.has(id) {
+    if reason_by_id.has(id) {
       any drop in listed { drop.id == id }
     }
   }
@@ -221,15 +227,15 @@ proof fn surveyed_are_listed(
   key: SurveyKey,
   listed: [Text],
   waiting: [Str],
-  visited: Set<Str>,
+  reported_ids: Set<Str>,
   plots: [Plot],
   quota: Quota,
   reported: [Text],
 ) {
   require reserving.lists_reserves(key, waiting, plots, quota)
-  require every id in waiting { visited.has(id) == reported.has(id) }
-  require listed == waiting.filter(id => visited.has(id)).map(id => Text(id))
+  require every id in waiting { reported_ids.has(id) == reported.has(id) }
+  require listed == waiting.filter(id => reported_ids.has(id)).map(id => Text(id))
   claim lists_surveyed(key, listed, plots, quota, reported)
 
-  prove every id in waiting.filter(id => visited.has(id)) { listed.has(id) }
+  prove every id in waiting.filter(id => reported_ids.has(id)) { listed.has(id) }
 }

@@ -5,9 +5,9 @@ import ./quadrat { reserves, select }
 
 // Expects the text to be safe to print, and a reader who goes by its quotes to find just these
 // drops, each with the whole of its reason.
-fn expect_reads_back(reasons: [Text]) {
+fn expect_reads_back(given: [Text]) {
   var dropped = List<Drop>()
-  for at, reason in reasons { dropped.push(Drop { id: "W{at}", reason }) }
+  for at, reason in given { dropped.push(Drop { id: "W{at}", reason }) }
   text = "{Replacement { stratum: "fen", dropped, surveyed: ["R1", "R2"] }}"
   expect not text.char_list().any(c => c.is_unsafe_to_print())
 
@@ -18,7 +18,7 @@ fn expect_reads_back(reasons: [Text]) {
 
   frames = dropped.map(drop => "{drop.id} ()").join(", ")
   expect unquoted == "stratum fen: dropped {frames}, and surveyed R1, R2"
-  expect quoted == reasons.map(reason => some(copy reason.bytes))
+  expect quoted == given.map(reason => some(copy reason.bytes))
 }
 
 fn text_of(stratum: Str, id: Str, reserve: Str) -> Text {

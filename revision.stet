@@ -227,22 +227,28 @@ fn left_in_stratum(
 
   claim if succeeds { result.size >= ids.size - quota.reserves }
 
-  lost = ids.filter(id => dropped.has(id))
+  dropped_here = ids.filter(id => dropped.has(id))
   kept = ids.filter(id => not dropped.has(id))
   proof split_by_drops(ids, plots, quota.stratum, drops, dropped)
   proof reserving.places_in_stratum(key, undropped(plots, drops), kept, quota.stratum)
   prove every plot in plots {
-    if plot.stratum == quota.stratum and is_dropped(drops, plot.id) { lost.has(plot.id) }
+    if plot.stratum == quota.stratum and is_dropped(drops, plot.id) { dropped_here.has(plot.id) }
   }
 
-  prove every id in lost {
+  prove every id in dropped_here {
     any plot in plots {
       plot.id == id and plot.stratum == quota.stratum and is_dropped(drops, id)
     }
   }
 
-  if lost.size > quota.reserves { fail :too_many_drops(Excess { quota, dropped: lost.size }) }
-  if ranking.too_late(key, lost, kept, quota.count) is some(id) { fail :turn_never_came(id) }
+  if dropped_here.size > quota.reserves {
+    fail :too_many_drops(Excess { quota, dropped: dropped_here.size })
+  }
+
+  if ranking.too_late(key, dropped_here, kept, quota.count) is some(id) {
+    fail :turn_never_came(id)
+  }
+
   kept
 }
 
