@@ -1,14 +1,16 @@
-// The rules that compare two calls. Nothing here is compiled.
+// The rules that the package promises beyond the claims on its calls, by subject. Their lemmas are
+// in proofs/. Nothing here is compiled.
 
 // The same line in quadrat.stet doesn't reach this file, which nothing imports.
 must be proved
 
-part proofs/drops
+part proofs/drops, proofs/names, proofs/selection
 
 import sha256
 import ./keys { Commitment, SurveyKey }
 import ./names
 import ./plan { Plot, Quota }
+import ./proofs/lists
 import ./quadrat { rank, reserves, revised_selection, select }
 import ./ranking
 import ./reasons
@@ -16,6 +18,21 @@ import ./reserving
 import ./revision { Drop, is_dropped, undropped }
 import ./rules
 import ./spelling { are_alike, as_listed }
+
+// ---- Keys and commitments ----
+
+// What a team publishes is what `audit`, or any other program, expects of its key.
+pub proof fn commitment_is_sha256(key: SurveyKey) {
+  claim key.commitment().digest == sha256.sha256(key.bytes)
+}
+
+// A reviewer who reads the published text gets the team's own key and commitment.
+pub proof fn published_text_reads_back(key: SurveyKey, commitment: Commitment) {
+  claim SurveyKey.from_hex(key.reveal_hex()) == key
+  claim Commitment.from_hex(commitment.text()) == commitment
+}
+
+// ---- The selection ----
 
 // Reordering the plots or the quotas changes neither whether they're accepted nor what's selected.
 // `select` claims that it accepts just the plans that are valid.
@@ -55,14 +72,7 @@ pub proof fn rank_confirms_selection(
   }
 }
 
-// Nobody visits one plot twice because it was listed again with whitespace around its identifier.
-pub proof fn padding_hides_no_repeat(key: SurveyKey, plots: [Plot], quotas: [Quota]) {
-  claim if select(key, plots, quotas) returns chosen { chosen.all_distinct(plot => plot.id.trim()) }
-
-  if select(key, plots, quotas) returns chosen {
-    prove every plot in chosen { plot.id.trim() == plot.id } by { good_name_is_trimmed(plot.id) }
-  }
-}
+// ---- Reserves and drops ----
 
 // A team can't steer its selection by how many reserves it asks for.
 pub proof fn reserves_leave_selection(
@@ -206,10 +216,23 @@ spec fn swaps_one(before: [Plot], after: [Plot], lost: Plot) -> Bool {
     and every plot in after { before.has(plot) or plot.stratum == lost.stratum }
 }
 
+// ---- Names and reasons ----
+
+// Nobody visits one plot twice because it was listed again with whitespace around its identifier.
+pub proof fn padding_hides_no_repeat(key: SurveyKey, plots: [Plot], quotas: [Quota]) {
+  claim if select(key, plots, quotas) returns chosen { chosen.all_distinct(plot => plot.id.trim()) }
+
+  if select(key, plots, quotas) returns chosen {
+    prove every plot in chosen { plot.id.trim() == plot.id } by { good_name_is_trimmed(plot.id) }
+  }
+}
+
 // Reasons once had to be good names, and an audit that passed then has to pass for good.
 pub proof fn good_name_is_good_reason(reason: Str) {
   claim if names.is_good(reason) { reasons.is_good(reason) }
 }
+
+// ---- Letter case ----
 
 // Nothing is forgiven but the case of the letters A to Z.
 pub proof fn only_case_is_forgiven(a: Str, b: Str) {
@@ -227,6 +250,12 @@ pub proof fn no_plot_is_mistaken(plots: [Plot], plot: Plot, id: Str) {
     == (plot.id == id
       or (are_alike(plot.id, id)
         and every other in plots { other == plot or not are_alike(other.id, id) }))
+}
+
+// Which plot an identifier counts as doesn't depend on the order of the list.
+pub proof fn order_is_ignored_in_spelling(plots: [Plot], other_plots: [Plot], id: Str) {
+  require is_permutation(plots, other_plots)
+  claim as_listed(plots, id) == as_listed(other_plots, id)
 }
 
 // Forgiving case never fails a team whose notes were exact, even if its plan has both W1 and w1.
@@ -280,81 +309,5 @@ pub proof fn spelling_moves_no_plot_up(
       and chosen.has(taken) {
     plots.has(taken)
       and (chosen.has(earlier) or any drop in drops { are_alike(drop.id, earlier.id) })
-  }
-}
-
-// Which plot an identifier counts as doesn't depend on the order of the list.
-pub proof fn order_is_ignored_in_spelling(plots: [Plot], other_plots: [Plot], id: Str) {
-  require is_permutation(plots, other_plots)
-  claim as_listed(plots, id) == as_listed(other_plots, id)
-}
-
-// A reviewer who reads the published text gets the team's own key and commitment.
-pub proof fn published_text_reads_back(key: SurveyKey, commitment: Commitment) {
-  claim SurveyKey.from_hex(key.reveal_hex()) == key
-  claim Commitment.from_hex(commitment.text()) == commitment
-}
-
-// What a team publishes is what `audit`, or any other program, expects of its key.
-pub proof fn commitment_is_sha256(key: SurveyKey) {
-  claim key.commitment().digest == sha256.sha256(key.bytes)
-}
-
-spec fn is_selection(key: SurveyKey, plots: [Plot], quotas: [Quota], chosen: [Plot]) -> Bool {
-  rules.meets_quotas(chosen, quotas)
-    and rules.is_drawn_from(chosen, plots)
-    and rules.skips_none(key, chosen, plots)
-    and rules.is_in_order(key, chosen)
-}
-
-spec fn have_quotas(plots: [Plot], quotas: [Quota]) -> Bool {
-  every plot in plots {
-    any quota in quotas { quota.stratum == plot.stratum }
-  }
-}
-
-// The rules leave no freedom, so any program that keeps them selects the same plots.
-proof fn only_one_selection(key: SurveyKey, plots: [Plot], quotas: [Quota], a: [Plot], b: [Plot]) {
-  require have_quotas(plots, quotas)
-  require is_selection(key, plots, quotas, a), is_selection(key, plots, quotas, b)
-  claim a == b
-
-  prove every plot in a { b.has(plot) } by { chosen_by_both(key, plots, quotas, a, b, plot) }
-  prove every plot in b { a.has(plot) } by { chosen_by_both(key, plots, quotas, b, a, plot) }
-
-  same_members_sorted(a, b, (x, y) => rules.is_listed_before(key, x, y))
-}
-
-proof fn chosen_by_both(
-  key: SurveyKey,
-  plots: [Plot],
-  quotas: [Quota],
-  a: [Plot],
-  b: [Plot],
-  plot: Plot,
-) {
-  require have_quotas(plots, quotas), a.has(plot)
-  require is_selection(key, plots, quotas, a), is_selection(key, plots, quotas, b)
-  claim b.has(plot)
-
-  // If `b` left the plot out, then `a` would have all of `b`'s picks in that stratum. The two have
-  // as many picks there, so they'd be the same picks.
-  if not b.has(plot) {
-    in_a = a.filter(each => each.stratum == plot.stratum)
-    in_b = b.filter(each => each.stratum == plot.stratum)
-    prove in_a.size == in_b.size
-    prove every each in in_b { in_a.has(each) }
-    pigeonhole(in_b, each => each, in_a)
-  }
-}
-
-proof fn good_name_is_trimmed(name: Str) {
-  require names.is_good(name)
-  claim name.trim() == name
-
-  chars = name.char_list()
-  last = name.size - 1
-  prove if name[last] < 128 { Int(chars[chars.size - 1]) == name[last] } by {
-    utf8_chars_cut(name, last)
   }
 }

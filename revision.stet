@@ -3,6 +3,7 @@
 import ./keys { SurveyKey }
 import ./names { NameFlaw }
 import ./plan { Plot, Quota }
+import ./proofs/lists
 import ./ranking
 import ./reasons
 import ./reserving
@@ -263,7 +264,11 @@ proof fn split_by_drops(ids: [Str], plots: [Plot], stratum: Str, drops: [Drop], 
   prove ids.filter(id => dropped.has(id)).size == own.count(plot => dropped.has(plot.id))
   filter_ids(ids, own, id => not dropped.has(id))
   filter_same(own, plot => not dropped.has(plot.id), plot => not is_dropped(drops, plot.id))
-  filters_commute(plots, plot => plot.stratum == stratum, plot => not is_dropped(drops, plot.id))
+  lists.filters_commute(
+    plots,
+    plot => plot.stratum == stratum,
+    plot => not is_dropped(drops, plot.id),
+  )
 }
 
 proof fn filter_ids(ids: [Str], plots: [Plot], keep: fn(Str) -> Bool) {
@@ -273,8 +278,4 @@ proof fn filter_ids(ids: [Str], plots: [Plot], keep: fn(Str) -> Bool) {
   if plots.size > 0 {
     filter_ids(ids[..ids.size - 1], plots[..plots.size - 1], keep)
   }
-}
-
-proof fn filters_commute<T: Exact>(xs: [T], f: fn(T) -> Bool, g: fn(T) -> Bool) {
-  claim identical(xs.filter(f).filter(g), xs.filter(g).filter(f))
 }

@@ -58,11 +58,7 @@ proof fn one_fewer_left(plots: [Plot], drops: [Drop], more: [Drop], drop: Drop, 
     plots.all_distinct(plot => plot.id)
   claim undropped(plots, more) == undropped(plots, drops).filter(plot => plot != lost)
 
-  filter_twice(plots, plot => not is_dropped(drops, plot.id), plot => plot != lost)
-}
-
-proof fn filter_twice<T: Exact>(xs: [T], f: fn(T) -> Bool, g: fn(T) -> Bool) {
-  claim identical(xs.filter(f).filter(g), xs.filter(x => f(x) and g(x)))
+  lists.filter_twice(plots, plot => not is_dropped(drops, plot.id), plot => plot != lost)
 }
 
 proof fn one_plot_swapped(
@@ -121,9 +117,5 @@ proof fn one_comes_in(before: [Plot], after: [Plot], lost: Plot) {
   stayed = after.filter(plot => plot.stratum == lost.stratum and before.has(plot))
   pigeonhole(stayed + [lost], plot => plot, were)
   pigeonhole(were, plot => plot, stayed + [lost])
-  count_splits(after, plot => plot.stratum == lost.stratum, plot => before.has(plot))
-}
-
-proof fn count_splits<T: Exact>(xs: [T], f: fn(T) -> Bool, g: fn(T) -> Bool) {
-  claim xs.count(f) == xs.count(x => f(x) and g(x)) + xs.count(x => f(x) and not g(x))
+  lists.count_splits(after, plot => plot.stratum == lost.stratum, plot => before.has(plot))
 }
