@@ -236,6 +236,4 @@ proof fn surveyed_are_listed(
   require every id in waiting { reported_ids.has(id) == reported.has(id) }
   require listed == waiting.filter(id => reported_ids.has(id)).map(id => Text(id))
   claim lists_surveyed(key, listed, plots, quota, reported)
-
-  prove every id in waiting.filter(id => reported_ids.has(id)) { listed.has(id) }
 }

@@ -54,6 +54,8 @@ pub fn list(
   var waiting = List<Plot>()
   for at, quota in by_name {
     invariant are_reserves(key, waiting, plots, by_name[..at])
+
+    // The strata come in order of name, so appending one keeps the order.
     invariant rules.is_in_order(key, waiting)
 
     ids = in_stratum(key, groups[at], quota, plots)
