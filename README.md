@@ -323,8 +323,7 @@ SipHash and SHA-256. Stet's versions of those haven't been reviewed by a cryptog
 
 ## Working on the package
 quadrat.stet has the public calls and their claims, and proved.stet has the other promised rules,
-with their lemmas in proofs/. Each other module has one subject, and that subject's tests are beside
-it, as reasons.tests is beside reasons.stet. The tests share fixtures.tests, cross_checks.tests,
-helpers.tests and the slow, obvious versions of the rules in plain.tests. NOTES.md has the rules
-that a change has to keep. Check a change with `stet prove --thorough`, and then
-`stet test --thorough --scripts`.
+with their lemmas in proofs/. The tests on a subject are beside its module, as reasons.tests is
+beside reasons.stet. They share fixtures.tests, cross_checks.tests, helpers.tests and the slow,
+obvious versions of the rules in plain.tests. NOTES.md has the rules that a change has to keep.
+Check a change with `stet prove --thorough`, and then `stet test --thorough --scripts`.
