@@ -122,6 +122,9 @@ pub spec fn can_fill(groups: [List<Str>], plots: [Plot], quotas: [Quota]) -> Boo
 
 // Every result lists its strata in this order.
 pub fn in_name_order(quotas: [Quota]) -> List<Quota> {
+  // Without this, proving that a plan has the same faults in either order takes a long search.
+  claim is_permutation(result, quotas)
+
   quotas.sorted_by(quota => quota.stratum[..])
 }
 
